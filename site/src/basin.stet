@@ -1,0 +1,109 @@
+// The pond's hidden grid: what lies on each square, and where a ripple goes from there.
+
+// No pond is nearly this large. The limit only keeps the arithmetic on squares from overflowing.
+const widest = 100
+
+// y grows toward the south, as it does on a canvas.
+pub table Direction | dx: Int | dy: Int {
+  north             | 0       | -1
+  east              | 1       | 0
+  south             | 0       | 1
+  west              | -1      | 0
+}
+
+pub table Direction.opposite(self) -> Direction {
+  :north => :south
+  :east  => :west
+  :south => :north
+  :west  => :east
+}
+
+claim every d: Direction { d.opposite().dx == -d.dx and d.opposite().dy == -d.dy }
+
+pub data Square { x: Int, y: Int }
+
+pub fn Square.neighbor(self, direction: Direction) -> Square {
+  Square { x: @x + direction.dx, y: @y + direction.dy }
+}
+
+// Where a ripple is, and which way it's going.
+pub data Course { square: Square, direction: Direction }
+
+// The bank is edged with stones, so ripples treat the two alike.
+pub type Ground = water | stone | bank | reeds
+
+// A basin is as tall as it's wide, and has bank all round it.
+pub type Basin { pub readonly size: Int, squares: List<Ground> }
+  claim 1 <= @size <= widest and @squares.size == @size * @size
+
+// Reads a drawing that has a line for each row, and a space between squares. Water is `.`, a stone
+// is `O`, the bank is `#` and reeds are `|`.
+pub fn Basin.parse(drawing: Str) -> Basin? {
+  rows = drawing.lines()
+  size = rows.size
+  var squares = List<Ground>()
+  for row in rows {
+    marks = row.words().list()
+    if marks.size != size { return none }
+    for mark in marks { squares.push(try ground_marked(mark)) }
+  }
+
+  if size < 1 or size > widest or squares.size != size * size { return none }
+  Basin { size, squares }
+}
+
+table ground_marked(mark: Str) -> Ground? {
+  "."  => :water
+  "O"  => :stone
+  "#"  => :bank
+  "|"  => :reeds
+  else => none
+}
+
+pub fn Basin.has(self, square: Square) -> Bool { 0 <= square.x < @size and 0 <= square.y < @size }
+
+pub fn Basin.ground_at(self, square: Square) -> Ground {
+  if @has(square) { @squares[square.y * @size + square.x] } else { :bank }
+}
+
+pub fn Basin.is_water(self, square: Square) -> Bool { @ground_at(square) == :water }
+
+// The squares that have this ground, in reading order.
+pub fn Basin.squares_of(self, ground: Ground) -> List<Square> {
+  var found = List<Square>()
+  for y in 0..@size {
+    for x in 0..@size {
+      if @ground_at(Square { x, y }) == ground { found.push(Square { x, y }) }
+    }
+  }
+
+  found
+}
+
+// Where a ripple is one beat later, or none if reeds have absorbed it. A bounce takes a whole beat,
+// half to reach the stone and half to come back.
+pub fn Basin.onward(self, course: Course) -> Course? {
+  ahead = course.square.neighbor(course.direction)
+  match @ground_at(ahead) {
+    :water => Course { ..course, square: ahead }
+    :stone | :bank => Course { ..course, direction: course.direction.opposite() }
+    :reeds => none
+  }
+}
+
+// Where a ripple was one beat earlier, or none if it would have had to come out of the reeds.
+pub fn Basin.backward(self, course: Course) -> Course? {
+  behind = course.square.neighbor(course.direction.opposite())
+  match @ground_at(behind) {
+    :water => Course { ..course, square: behind }
+    :stone | :bank => Course { ..course, direction: course.direction.opposite() }
+    :reeds => none
+  }
+}
+
+// Ripples stay on the water, and a beat can be retraced. So no two of them are ever run together.
+pub proof fn beats_can_be_retraced(basin: Basin, from: Course, to: Course) {
+  require basin.is_water(from.square)
+  claim if basin.onward(from) == to { basin.is_water(to.square) and basin.backward(to) == from }
+  claim if basin.backward(from) == to { basin.is_water(to.square) and basin.onward(to) == from }
+}

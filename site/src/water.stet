@@ -1,0 +1,105 @@
+// The ripples on a pond, and what a touch and a beat do to them.
+import ./basin { Basin, Course, Direction, Square, beats_can_be_retraced }
+
+pub table Wave | height: Int {
+  crest        | 1
+  trough       | -1
+}
+
+pub fn Wave.opposite(self) -> Wave {
+  if self == :crest { :trough } else { :crest }
+}
+
+pub data Touch { square: Square, wave: Wave }
+
+// Each move takes one beat, and nothing else moves the water.
+pub type Move = wait | touch(Touch)
+
+// Ripples that share a square and a direction are one ripple, so each course has one height.
+pub type Water { pub readonly basin: Basin, pub readonly ripples: Map<Course, Int> }
+  claim every course, height in @ripples { height != 0 and @basin.is_water(course.square) }
+
+pub fn Water.still(basin: Basin) -> Water { Water { basin, ripples: Map() } }
+
+pub fn Water.height(self, course: Course) -> Int { @ripples.get(course) else 0 }
+
+pub fn Water.is_still(self) -> Bool {
+  claim result == every course: Course { @height(course) == 0 }
+
+  @ripples.is_empty()
+}
+
+// How much is left to calm. A ripple of height 2 counts as two.
+pub fn Water.ripple_count(self) -> Int { @ripples.values().sum(height => height.abs()) }
+
+fn Water.raise(edit self, course: Course, by: Int) {
+  proved require @basin.is_water(course.square)
+  claim @basin == old @basin
+  claim every other: Course {
+    @height(other) == old @height(other) + (if other == course { by } else { 0 })
+  }
+
+  height = @height(course) + by
+  if height == 0 { _ = @ripples.swap_remove(course) } else { @ripples[course] = height }
+}
+
+// The water at the instant of a touch, before anything has moved.
+pub fn Water.touched(self, touch: Touch) -> Water {
+  require @basin.is_water(touch.square)
+  claim result.basin == @basin
+  claim every course: Course {
+    result.height(course)
+      == @height(course) + (if course.square == touch.square { touch.wave.height } else { 0 })
+  }
+
+  var water = self
+  for direction in Direction.all {
+    water.raise(Course { square: touch.square, direction }, touch.wave.height)
+  }
+
+  water
+}
+
+// The water one beat later.
+pub fn Water.advanced(self) -> Water {
+  claim result.basin == @basin
+
+  // Every ripple that the reeds don't take arrives unchanged, whatever it meets on the way.
+  claim every course, height in @ripples {
+    if @basin.onward(course) is some(next) { result.height(next) == height }
+  }
+
+  // No ripple comes from nowhere.
+  claim every course, height in result.ripples {
+    @basin.backward(course) is some(before) and @height(before) == height
+  }
+
+  var ripples = Map<Course, Int>()
+  for course, height in @ripples {
+    if @basin.onward(course) is some(next) { ripples[next] = height }
+  }
+
+  Water { basin: @basin, ripples }
+}
+
+pub fn Water.allows(self, move: Move) -> Bool {
+  match move {
+    :wait => true
+    :touch(touch) => @basin.is_water(touch.square)
+  }
+}
+
+pub fn Water.after(self, move: Move) -> Water {
+  require @allows(move)
+
+  match move {
+    :wait => @advanced()
+    :touch(touch) => @touched(touch).advanced()
+  }
+}
+
+// Stillness lasts: a mended moon never breaks by itself.
+pub proof fn still_water_stays_still(water: Water) {
+  require water.is_still()
+  claim water.after(:wait).is_still()
+}
