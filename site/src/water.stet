@@ -1,5 +1,5 @@
 // The ripples on a pond, and what a touch and a beat do to them.
-import ./basin { Basin, Course, Direction, Square, beats_can_be_retraced }
+import ./basin { Basin, Course, Direction, Square }
 
 pub table Wave | height: Int {
   crest        | 1
@@ -19,7 +19,7 @@ pub type Move = wait | touch(Touch)
 pub type Water { pub readonly basin: Basin, pub readonly ripples: Map<Course, Int> }
   claim every course, height in @ripples { height != 0 and @basin.is_water(course.square) }
 
-pub fn Water.still(basin: Basin) -> Water { Water { basin, ripples: Map() } }
+pub fn Water.still(take basin: Basin) -> Water { Water { basin, ripples: Map() } }
 
 pub fn Water.height(self, course: Course) -> Int { @ripples.get(course) else 0 }
 
@@ -44,7 +44,7 @@ fn Water.raise(edit self, course: Course, by: Int) {
 }
 
 // The water at the instant of a touch, before anything has moved.
-pub fn Water.touched(self, touch: Touch) -> Water {
+pub fn Water.touched(take self, touch: Touch) -> Water {
   require @basin.is_water(touch.square)
   claim result.basin == @basin
   claim every course: Course {
@@ -61,7 +61,7 @@ pub fn Water.touched(self, touch: Touch) -> Water {
 }
 
 // The water one beat later.
-pub fn Water.advanced(self) -> Water {
+pub fn Water.advanced(take self) -> Water {
   claim result.basin == @basin
 
   // Every ripple that the reeds don't take arrives unchanged, whatever it meets on the way.
@@ -82,6 +82,18 @@ pub fn Water.advanced(self) -> Water {
   Water { basin: @basin, ripples }
 }
 
+// The water one beat earlier, leaving out any ripple that would have had to come out of the reeds.
+pub fn Water.retraced(take self) -> Water {
+  claim result.basin == @basin
+
+  var ripples = Map<Course, Int>()
+  for course, height in @ripples {
+    if @basin.backward(course) is some(before) { ripples[before] = height }
+  }
+
+  Water { basin: @basin, ripples }
+}
+
 pub fn Water.allows(self, move: Move) -> Bool {
   match move {
     :wait => true
@@ -89,7 +101,7 @@ pub fn Water.allows(self, move: Move) -> Bool {
   }
 }
 
-pub fn Water.after(self, move: Move) -> Water {
+pub fn Water.after(take self, move: Move) -> Water {
   require @allows(move)
 
   match move {
