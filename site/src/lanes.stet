@@ -1,0 +1,61 @@
+// Works out how few touches could possibly still some water.
+//
+// A ripple never leaves its lane, which is the run of water that it's traveling along. If reeds end
+// the lane it will die by itself, and otherwise it lasts until a touch cancels it.
+//
+// The ripples in a lane fall into two teams, by whether the edge that they're heading for is an odd
+// or an even one. Every ripple swaps at each beat, so the teams never mix. A touch adds one ripple
+// to each team of one row's lane, and of one column's. So a lane needs at least as many touches as
+// its larger team has ripples, and a pond needs as many as its rows do, and as its columns do.
+import ./basin { Basin, Course, Direction, Square }
+import ./water { Water }
+
+// A lane is named by the course that runs into its west or north end.
+fn lane_of(basin: Basin, course: Course) -> Course {
+  direction = if is_across(course) { Direction.west } else { Direction.north }
+  Course { square: far_end(basin, Course { ..course, direction }), direction }
+}
+
+fn is_across(course: Course) -> Bool { course.direction is :east | :west }
+
+// The last square of water in a course's direction.
+pub fn far_end(basin: Basin, course: Course) -> Square {
+  var square = course.square
+  while basin.is_water(square.neighbor(course.direction)) {
+    square = square.neighbor(course.direction)
+  }
+
+  square
+}
+
+// Whether a ripple on this course would bounce to and fro for ever.
+pub fn is_lasting(basin: Basin, course: Course) -> Bool {
+  [course.direction, course.direction.opposite()].all(direction => {
+    end = far_end(basin, Course { ..course, direction })
+    basin.ground_at(end.neighbor(direction)) != :reeds
+  })
+}
+
+fn team_of(course: Course) -> Int {
+  edge = if course.direction is :east | :south { 1 } else { 0 }
+  (course.square.x + course.square.y + edge).floor_mod(2)
+}
+
+// No way to still this water has fewer touches, though it may need more. This is 0 exactly when
+// waiting is enough.
+pub fn least_touches(water: Water) -> Int {
+  var teams = Map<Course, [Int; 2]>()
+  for course, height in water.ripples {
+    if not is_lasting(water.basin, course) { continue }
+    edit sizes = teams.get_or_insert(lane_of(water.basin, course), [0, 0])
+    sizes[team_of(course)] += height.abs()
+  }
+
+  var for_rows = 0, for_columns = 0
+  for lane, sizes in teams {
+    needed = max(sizes[0], sizes[1])
+    if is_across(lane) { for_rows += needed } else { for_columns += needed }
+  }
+
+  max(for_rows, for_columns)
+}
