@@ -52,6 +52,24 @@ pub fn Basin.parse(drawing: Str) -> Basin? {
   Basin { size, squares }
 }
 
+// Open water, with bank in its four corners.
+pub fn Basin.rounded(size: Int) -> Basin {
+  require 3 <= size <= widest
+
+  var basin = Basin { size, squares: List.filled(size * size, Ground.water) }
+  for y in [0, size - 1] {
+    for x in [0, size - 1] { basin.place(:bank, Square { x, y }) }
+  }
+
+  basin
+}
+
+pub fn Basin.place(edit self, ground: Ground, square: Square) {
+  require @has(square)
+
+  @squares[square.y * @size + square.x] = ground
+}
+
 table ground_marked(mark: Str) -> Ground? {
   "."  => :water
   "O"  => :stone

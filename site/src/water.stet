@@ -10,6 +10,11 @@ pub fn Wave.opposite(self) -> Wave {
   if self == :crest { :trough } else { :crest }
 }
 
+// The wave that brings a ripple of this height closer to nothing.
+pub fn Wave.canceling(height: Int) -> Wave {
+  if height > 0 { :trough } else { :crest }
+}
+
 pub data Touch { square: Square, wave: Wave }
 
 // Each move takes one beat, and nothing else moves the water.
