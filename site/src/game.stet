@@ -1,0 +1,60 @@
+// One attempt at a pond, which remembers each beat so that it can be taken back.
+import ./pond { Pond, touch_count }
+import ./water { Move, Water }
+
+// `waters` has the water at the start, and then after each move. Nothing but a move changes it, and
+// no move is made once it's still.
+pub type Game { pub readonly pond: Pond, pub readonly moves: List<Move>, waters: List<Water> }
+  claim @waters.size == @moves.size + 1 and identical(@waters[0], @pond.start)
+  claim every beat in 0..@moves.size {
+    not @waters[beat].is_still()
+      and @waters[beat].allows(@moves[beat])
+      and identical(@waters[beat + 1], @waters[beat].after(@moves[beat]))
+  }
+
+pub fn Game.new(take pond: Pond) -> Game {
+  claim identical(result.pond, pond) and result.moves.is_empty() and not result.is_won()
+
+  Game { waters: [pond.start], pond, moves: [] }
+}
+
+pub fn Game.beat(self) -> Int { @moves.size }
+
+pub fn Game.touches(self) -> Int { touch_count(@moves) }
+
+pub fn Game.water_at(self, beat: Int) -> read Water {
+  require 0 <= beat <= @beat()
+
+  @waters[beat]
+}
+
+pub fn Game.water(self) -> read Water { @waters[@moves.size] }
+
+pub fn Game.is_won(self) -> Bool {
+  claim result == (@water().ripples.size == 0)
+
+  @water().is_still()
+}
+
+// Returns false, and lets no time pass, for a touch on dry ground or a move after the pond is won.
+pub fn Game.play(edit self, move: Move) -> Bool {
+  claim result == (not old @is_won() and old @water().allows(move))
+  claim if result { @moves == old @moves + [move] } else { identical(self, old self) }
+  claim if result { identical(@water(), old @water().after(move)) }
+  claim identical(@pond, old @pond)
+
+  if @is_won() or not @water().allows(move) { return false }
+  @waters.push(@water().after(move))
+  @moves.push(move)
+  true
+}
+
+// Takes back every move since an earlier beat.
+pub fn Game.rewind(edit self, beat: Int) {
+  require 0 <= beat <= @beat()
+  claim @moves == old @moves[..beat] and identical(@water(), old @water_at(beat))
+  claim identical(@pond, old @pond)
+
+  @moves.truncate(beat)
+  @waters.truncate(beat + 1)
+}

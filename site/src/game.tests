@@ -1,0 +1,32 @@
+import ./garden { lessons }
+import ./helpers { crest, trough }
+
+fn first_pond_after(moves: [Move]) -> Game {
+  var game = Game(lessons[0].pond)
+  for move in moves { expect game.play(move) }
+  game
+}
+
+test "waits are counted as beats, but not as touches" {
+  game = first_pond_after([:wait, crest(1, 1), :wait])
+  expect game.beat() == 3 and game.touches() == 1
+}
+
+test "a game is won by the right touch on the right beat, and then takes no more moves" {
+  expect not first_pond_after([:wait, trough(2, 2)]).is_won()
+  expect not first_pond_after([:wait, :wait, crest(2, 2)]).is_won()
+  var game = first_pond_after([:wait, :wait, trough(2, 2)])
+  expect game.is_won()
+  expect not game.play(:wait) and not game.play(crest(1, 1)) and game.beat() == 3
+}
+
+test "a touch on the bank takes no time" {
+  var game = first_pond_after([])
+  expect not game.play(crest(0, 0)) and game.beat() == 0
+}
+
+test "rewinding leaves a game as if the later moves were never made" {
+  var game = first_pond_after([:wait, crest(1, 1), trough(3, 2)])
+  game.rewind(1)
+  expect game == first_pond_after([:wait])
+}
