@@ -1,0 +1,39 @@
+// Puts the picture together, from the bottom of the pond to the top.
+import browser
+import ../basin { Basin }
+import ../shapes/fronts { Front }
+import ../shapes/point { center_of }
+import ../shapes/reflection { Reflection, Swell }
+import ./brush { Pen, dot }
+import ./moon { paint_moon, paint_sky }
+import ./ripples { paint_ripples }
+
+// The share of the picture's width that the grid takes up. The bank has the rest.
+pub const grid_share = 0.74
+
+pub data Scene { basin: Basin, fronts: List<Front>, unrest: F64, time: F64 }
+
+pub fn paint(pen: Pen, scene: Scene) {
+  swells = scene.fronts.map(it => Swell { at: it.tip, height: F64(it.height) * it.opacity })
+  moon = Reflection(scene.basin, scene.unrest, scene.time, swells)
+  start_picture(pen, scene.basin)
+  paint_sky(pen, moon)
+  paint_moon(pen, moon)
+  for square in scene.basin.squares_of(:water) {
+    dot(pen, center_of(square), 0.022, "rgb(120 165 205 / 0.5)")
+  }
+
+  paint_ripples(pen, scene.fronts)
+}
+
+// Wipes the canvas, and scales it so that a square is one unit wide.
+fn start_picture(pen: Pen, basin: Basin) {
+  width = F64(pen.canvas.width)
+  scale = width * grid_share / F64(basin.size)
+  margin = width * (1.0 - grid_share) / 2.0
+  pen.reset_transform()
+  pen.clear_rect(0, 0, width, width)
+  pen.set_transform(scale, 0, 0, scale, margin, margin)
+  pen.line_cap = :round
+  pen.line_join = :round
+}

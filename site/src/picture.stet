@@ -1,0 +1,40 @@
+// The canvas, which is painted afresh at every frame.
+import browser
+import ./paint/scene { Scene }
+import ./play
+import ./shapes/fronts
+import ./shapes/reflection { unrest_of }
+
+// More pixels than this cost time, and nobody would see them.
+const most_pixels = 1600
+
+pub view Picture() {
+  <canvas
+    role="img"
+    aria-label={if play.game.is_won() { "The moon is whole" } else { "The moon is in pieces" }}
+    on.mount={await animate(element)}
+  ></canvas>
+}
+
+fn animate(canvas: HTMLCanvasElement) {
+  pen = canvas.get_context("2d") else return
+  loop {
+    now = await Window.next_frame()
+    fit(canvas)
+    water = play.game.water()
+    scene.paint(pen, Scene {
+      basin: water.basin,
+      fronts: fronts.at_rest(water),
+      unrest: unrest_of(water, play.game.pond.start),
+      time: now / 1000.0,
+    })
+  }
+}
+
+fn fit(canvas: HTMLCanvasElement) {
+  pixels = (F64(canvas.client_width) * window.device_pixel_ratio).to_int_clamped(1, most_pixels)
+  if canvas.width != pixels {
+    canvas.width = pixels
+    canvas.height = pixels
+  }
+}

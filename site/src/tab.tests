@@ -1,0 +1,23 @@
+// Helpers for the page tests.
+import test_tabs { BrowserTab, css, open_blank_tab }
+
+// Every frame is really painted, so the tests ask for few of them.
+pub fn open_pond(address: Str) -> BrowserTab {
+  tab = open_blank_tab()
+  tab.set_frame_rate(5)
+  tab.visit(address)
+  tab
+}
+
+pub fn square(x: Int, y: Int) -> Text { css("#square-{x}-{y}") }
+
+pub fn label_of(tab: BrowserTab, x: Int, y: Int) -> Text {
+  tab.attribute(square(x, y), "aria-label") else panic("a square has no label")
+}
+
+// The ripples, the touches, the par and the beat.
+pub fn score(tab: BrowserTab) -> Text { tab.texts(css(".score dd")).join(" ") }
+
+pub fn wait_beats(tab: BrowserTab, count: Int) {
+  for _ in 0..count { tab.click("Wait a beat") }
+}
