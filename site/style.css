@@ -15,7 +15,7 @@
   color-scheme: dark;
 }
 
-body {
+body, .night {
   background: var(--night);
   color: var(--moonlight);
 }
@@ -66,7 +66,10 @@ body {
   color: var(--mist);
 }
 
+.masthead button { color: var(--mist) }
+
 .heading { grid-area: heading }
+.heading p, .score dt { font-size: 0.72rem; letter-spacing: 0.1em; text-transform: uppercase; color: var(--mist) }
 .heading h2 { font: 400 2.15rem/1.1 var(--serif); letter-spacing: 0 }
 
 /* The advice keeps its height whatever it says, so that the buttons never move under a finger. */
@@ -90,7 +93,6 @@ body {
 }
 
 .score div { display: block }
-.score dt { font-size: 0.7rem; letter-spacing: 0.1em; text-transform: uppercase; color: var(--mist) }
 .score dd { margin: 0; font: 1.7rem/1.2 var(--serif); font-variant-numeric: lining-nums tabular-nums }
 .score .over { color: #ff9f8a }
 
@@ -99,7 +101,7 @@ body {
 .tools { display: flex; justify-content: space-between }
 .tools button { min-height: 2.75rem; padding-inline: 0.6rem; color: var(--mist) }
 
-.finger, .wait { min-height: 3.25rem; font-size: 1rem }
+.finger, .wait, .next, .best { min-height: 3.25rem; font-size: 1rem }
 .finger { border: 1px solid var(--line); background: none; color: var(--mist) }
 .finger:has(.crest) { --wave: var(--crest) }
 .finger:has(.trough) { --wave: var(--trough) }
@@ -111,12 +113,20 @@ body {
   color: var(--moonlight);
 }
 
+.best { display: flex; gap: 0.6rem; align-items: center; justify-content: center; color: var(--mist) }
+
 button.primary { background: var(--moonlight); color: var(--night) }
 button.primary:hover { background: white }
 
 .ring { width: 1.7rem; height: 1.7rem; flex: none; stroke-linejoin: round }
 .ring.crest { fill: var(--crest); stroke: var(--crest) }
 .ring.trough { fill: none; stroke: var(--trough) }
+
+.moon { width: 1.6rem; height: 1.6rem; flex: none; fill: var(--moonlight) }
+.moon .rim { fill: none; stroke: var(--mist); stroke-opacity: 0.55 }
+
+dialog { border: 1px solid var(--line); background: #0c1826; color: var(--moonlight) }
+dialog::backdrop { background: rgb(3 8 14 / 0.7) }
 
 /* On a tall screen the pond goes in the middle, and its bank runs off the sides. */
 @media (max-aspect-ratio: 1.15), (max-width: 40rem) {
@@ -142,6 +152,6 @@ button.primary:hover { background: white }
   .score dd { font-size: 1.25rem }
   .controls { grid-template-columns: 2fr 1.05fr; gap: 0.3rem 0.4rem }
   .fingers { gap: 0.4rem }
-  .finger, .wait { padding-inline: 0.4rem; font-size: 0.95rem }
+  .finger, .wait, .best { padding-inline: 0.4rem; font-size: 0.95rem }
   .tools { grid-column: 1 / -1 }
 }

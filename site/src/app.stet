@@ -1,18 +1,37 @@
+import icons { Icon }
+import site
 import ./controls { Controls, Score }
-import ./garden { lessons }
+import ./picker { Picker }
 import ./picture { Picture }
+import ./play
 import ./squares { Squares }
+import ./words
+
+const config = site.Config { base: "./" }
+
+var is_picking = false
 
 view Page() {
+  <title>"{words.title_of(play.place)} · Mend the Moon’s Reflection"</title>
   <main class="night dark">
-    <header class="masthead"><h1>"Mend the Moon’s Reflection"</h1></header>
-    <div class="heading"><h2>{lessons[0].title}</h2></div>
+    <header class="masthead">
+      <h1>"Mend the Moon’s Reflection"</h1>
+      <button class="ghost" on.click={@is_picking = true}>
+        <Icon name={icons.map}/>
+        "Ponds"
+      </button>
+    </header>
+    <div class="heading">
+      <p>{words.caption_of(play.place)}</p>
+      <h2>{words.title_of(play.place)}</h2>
+    </div>
     <div class="stage">
       <Picture/>
       <Squares/>
     </div>
-    <p class="advice">{lessons[0].advice}</p>
+    <p class="advice" role="status">{words.remark(play.place, play.game)}</p>
     <Score/>
     <Controls/>
+    if @is_picking { <Picker on.close={@is_picking = false}/> }
   </main>
 }

@@ -1,7 +1,10 @@
 // The score, and the buttons that play.
 import icons { Icon }
+import ./emblems { Moon, Ring }
 import ./play
+import ./progress { phase_for }
 import ./water { Wave }
+import ./words
 
 pub view Score() {
   <dl class="score">
@@ -17,13 +20,7 @@ pub view Score() {
 
 pub view Controls() {
   <div class="controls">
-    <div class="fingers" role="group" aria-label="What a touch sends">
-      <Finger wave={:crest} label="Crest"/>
-      <Finger wave={:trough} label="Trough"/>
-    </div>
-    <button class="wait primary" disabled={play.game.is_won()} on.click={play.wait()}>
-      "Wait a beat"
-    </button>
+    if play.game.is_won() { <Onward/> } else { <Moves/> }
     <div class="tools">
       <button class="ghost" disabled={play.game.beat() == 0} on.click={play.undo()}>
         <Icon name={icons.undo_2}/>
@@ -37,6 +34,28 @@ pub view Controls() {
   </div>
 }
 
+view Moves() {
+  <div class="fingers" role="group" aria-label="What a touch sends">
+    <Finger wave={:crest} label="Crest"/>
+    <Finger wave={:trough} label="Trough"/>
+  </div>
+  <button class="wait primary" on.click={play.wait()}>"Wait a beat"</button>
+}
+
+// The button isn't where Wait was, since one press of Wait too many would then leave the pond.
+view Onward() {
+  live best = play.scores.best(play.place.key())
+
+  <button class="next primary" on.click={play.go_on()}>
+    "Next pond"
+    <Icon name={icons.arrow_right}/>
+  </button>
+  <p class="best">
+    <Moon phase={phase_for(@best, play.game.pond.par())}/>
+    if @best is some(count) { "Best: {words.touches(count)}" }
+  </p>
+}
+
 view Finger(wave: Wave, label: Str) {
   <button
     class="finger"
@@ -46,13 +65,4 @@ view Finger(wave: Wave, label: Str) {
     <Ring wave={wave}/>
     {label}
   </button>
-}
-
-// The four ripples that a touch sends, as the pond shows them.
-pub view Ring(wave: Wave) {
-  <svg class="ring {wave.name}" viewBox="-12 -12 24 24" aria-hidden="true">
-    for turn in 0..4 {
-      <path d="M 7.4 -6.2 Q 15 0 7.4 6.2 Q 7.8 0 7.4 -6.2 Z" transform="rotate({90 * turn})"/>
-    }
-  </svg>
 }

@@ -9,7 +9,7 @@ pub data Lesson { title: Text, advice: Text, pond: Pond }
 pub const lessons: List<Lesson> = [
   Lesson {
     title: "First Ring",
-    advice: "Ripples that meet on one square make a ring. Touch a ring of crests with a trough, and it's gone.",
+    advice: "Ripples that meet on one square make a ring. Touch a ring of crests with a trough, and it’s gone.",
     pond: pond_of(
       """
         # . . . #
@@ -95,7 +95,7 @@ pub const lessons: List<Lesson> = [
   },
   Lesson {
     title: "The Reed Bed",
-    advice: "Don't spend a touch on a ripple that's bound for the reeds.",
+    advice: "Don’t spend a touch on a ripple that’s bound for the reeds.",
     pond: pond_of(
       """
         # | | . . #
@@ -109,7 +109,7 @@ pub const lessons: List<Lesson> = [
     ),
   },
   Lesson {
-    title: "Heron's Corner",
+    title: "Heron’s Corner",
     advice: "Point at a square to see how far its ripples would run.",
     pond: pond_of(
       """
@@ -126,7 +126,7 @@ pub const lessons: List<Lesson> = [
   },
   Lesson {
     title: "After the Rain",
-    advice: "It's busy, but waiting costs nothing. Watch it through once, and then start over.",
+    advice: "It’s busy, but waiting costs nothing. Watch it through once, and then start over.",
     pond: pond_of(
       """
         # # . . . . #
@@ -193,7 +193,7 @@ pub const lessons: List<Lesson> = [
   },
   Lesson {
     title: "The Long Way Round",
-    advice: "A borrowed ripple may travel a long way before it's needed.",
+    advice: "A borrowed ripple may travel a long way before it’s needed.",
     pond: pond_of(
       """
         # # . . . . #
@@ -238,7 +238,7 @@ pub const lessons: List<Lesson> = [
   },
   Lesson {
     title: "Harvest Moon",
-    advice: "Everything that you've learned, all in one pond.",
+    advice: "Everything that you’ve learned, all in one pond.",
     pond: pond_of(
       """
         # . . . . . #

@@ -4,7 +4,7 @@ import ./game { Game }
 import ./place { Place, garden_places }
 
 pub type Progress { fewest_touches: Map<Text, Int> }
-Progress is Json
+pub Progress is Json
 
 pub fn Progress.new() -> Progress { Progress { fewest_touches: Map() } }
 

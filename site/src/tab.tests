@@ -1,5 +1,7 @@
 // Helpers for the page tests.
 import test_tabs { BrowserTab, css, open_blank_tab }
+import ./helpers { trough }
+import ./water { Move }
 
 // Every frame is really painted, so the tests ask for few of them.
 pub fn open_pond(address: Str) -> BrowserTab {
@@ -21,3 +23,21 @@ pub fn score(tab: BrowserTab) -> Text { tab.texts(css(".score dd")).join(" ") }
 pub fn wait_beats(tab: BrowserTab, count: Int) {
   for _ in 0..count { tab.click("Wait a beat") }
 }
+
+pub fn heading(tab: BrowserTab) -> List<Text> { tab.texts(css(".heading > *")) }
+
+pub fn advice(tab: BrowserTab) -> Text { tab.texts(css(".advice")).join("") }
+
+pub fn perform(tab: BrowserTab, moves: [Move]) {
+  for move in moves {
+    match move {
+      :wait => tab.click("Wait a beat")
+      :touch(touch) => {
+        tab.click(if touch.wave == :crest { "Crest" } else { "Trough" })
+        tab.click(square(touch.square.x, touch.square.y))
+      }
+    }
+  }
+}
+
+pub fn still_first_pond(tab: BrowserTab) { perform(tab, [:wait, :wait, trough(2, 2)]) }

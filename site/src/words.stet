@@ -1,5 +1,9 @@
 // Puts the pond into words.
 import ./basin { Course, Direction, Square }
+import ./game { Game }
+import ./garden { lessons }
+import ./lanes { least_touches }
+import ./place { Place }
 import ./water { Water }
 
 table heading(direction: Direction) -> Str {
@@ -24,4 +28,48 @@ fn ripple_on(water: Water, course: Course) -> Text? {
   wave = if height > 0 { "crest" } else { "trough" }
   size = if height.abs() > 1 { " of {height.abs()}" } else { "" }
   "{wave}{size} going {heading(course.direction)}"
+}
+
+pub fn title_of(place: Place) -> Text {
+  match place {
+    :garden(number) => lessons[number - 1].title
+    :night(_) => "The Nightly Pond"
+    :wild(depth, _) => "A {depth.label} Pond"
+  }
+}
+
+pub fn caption_of(place: Place) -> Text {
+  match place {
+    :garden(number) => "Pond {number} of {lessons.size}"
+    :night(date) => "{date}"
+    :wild(_, seed) => "Wild pond {seed}"
+  }
+}
+
+pub fn touches(count: Int) -> Text { count.with_noun("touch", "touches") }
+
+// What there is to say about a game as it stands.
+pub fn remark(place: Place, game: Game) -> Text {
+  if game.is_won() { return verdict(game) }
+  if least_touches(game.water()) == 0 {
+    return "Every ripple that’s left is bound for the reeds. You need only wait."
+  }
+
+  match place {
+    :garden(number) => lessons[number - 1].advice
+    :night(_) => "Everyone gets the same pond on this date, and there’s a new one each day."
+    :wild(..) =>
+      "This pond grew from a seed. Send its address to a friend, and they’ll get the same one."
+  }
+}
+
+fn verdict(game: Game) -> Text {
+  par = game.pond.par()
+  comparison = if game.touches() <= par {
+    "It can’t be done in fewer."
+  } else {
+    "It can be done in {par}."
+  }
+
+  "The moon is whole, in {touches(game.touches())}. {comparison}"
 }

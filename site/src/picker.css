@@ -1,0 +1,27 @@
+h3 { font: italic 400 1.1rem var(--serif); color: var(--mist) }
+
+.garden, .beyond { display: grid; gap: 0.4rem }
+.garden { grid-template-columns: repeat(5, 1fr) }
+.beyond { grid-template-columns: repeat(4, 1fr) }
+
+.tile {
+  display: grid;
+  grid-template-rows: 1.6rem 2.3em auto;
+  gap: 0.2rem;
+  place-items: center;
+  justify-content: center;
+  padding: 0.6rem 0.2rem 0.5rem;
+  border: 1px solid var(--line);
+  border-radius: var(--radius);
+  font: 0.95rem/1.1 var(--serif);
+  text-align: center;
+}
+
+.tile:hover { background: rgb(163 182 201 / 0.1) }
+.tile[aria-current] { border-color: var(--moonlight) }
+.tile small { font: 0.72rem var(--font-sans); color: var(--mist) }
+
+@media (max-width: 34rem) {
+  .garden { grid-template-columns: repeat(3, 1fr) }
+  .beyond { grid-template-columns: repeat(2, 1fr) }
+}
