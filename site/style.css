@@ -40,6 +40,8 @@ body, .night {
   overflow-x: clip;
 }
 
+.night :is(h1, h2, .heading p, .best) { margin: 0 }
+
 .stage {
   grid-area: stage;
   position: relative;
@@ -70,13 +72,13 @@ body, .night {
 
 .heading { grid-area: heading }
 .heading p, .score dt { font-size: 0.72rem; letter-spacing: 0.1em; text-transform: uppercase; color: var(--mist) }
-.heading h2 { font: 400 2.15rem/1.1 var(--serif); letter-spacing: 0 }
+.heading h2 { font: 400 2.15rem/1.25 var(--serif); letter-spacing: 0 }
 
 /* The advice keeps its height whatever it says, so that the buttons never move under a finger. */
 .advice {
   grid-area: advice;
   min-height: 6.2em;
-  margin-top: 0.75rem;
+  margin: 0.75rem 0 0;
   font: 1.1rem/1.45 var(--serif);
   color: #cfdae4;
 }

@@ -1,5 +1,6 @@
 // The canvas, which is painted afresh at every frame.
 import browser
+import ./basin { Basin }
 import ./paint/scene { Scene }
 import ./play
 import ./shapes/fronts
@@ -17,24 +18,35 @@ pub view Picture() {
 }
 
 fn animate(canvas: HTMLCanvasElement) {
+  backdrop = document.create_element("canvas")
   pen = canvas.get_context("2d") else return
+  backdrop_pen = backdrop.get_context("2d") else return
+  var painted: (Basin, Int)? = none
   loop {
     now = await Window.next_frame()
-    fit(canvas)
     water = play.game.water()
-    scene.paint(pen, Scene {
-      basin: water.basin,
-      fronts: fronts.at_rest(water),
-      unrest: unrest_of(water, play.game.pond.start),
-      time: now / 1000.0,
-    })
+    pixels = (F64(canvas.client_width) * window.device_pixel_ratio).to_int_clamped(1, most_pixels)
+    if painted != (water.basin, pixels) {
+      resize(canvas, pixels)
+      resize(backdrop, pixels)
+      scene.paint_backdrop(backdrop_pen, water.basin)
+      painted = (water.basin, pixels)
+    }
+
+    scene.paint(
+      pen,
+      Scene {
+        basin: water.basin,
+        fronts: fronts.at_rest(water),
+        unrest: unrest_of(water, play.game.pond.start),
+        time: now / 1000.0,
+      },
+      backdrop,
+    )
   }
 }
 
-fn fit(canvas: HTMLCanvasElement) {
-  pixels = (F64(canvas.client_width) * window.device_pixel_ratio).to_int_clamped(1, most_pixels)
-  if canvas.width != pixels {
-    canvas.width = pixels
-    canvas.height = pixels
-  }
+fn resize(canvas: HTMLCanvasElement, pixels: Int) {
+  canvas.width = pixels
+  canvas.height = pixels
 }

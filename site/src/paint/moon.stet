@@ -1,7 +1,8 @@
 // Paints the night sky as the water reflects it.
 import browser
 import random
-import ../shapes/point { Point, mix, ramp }
+import ../shapes/contour { Outline, sample }
+import ../shapes/point { Point, length, mix, ramp }
 import ../shapes/reflection { Reflection }
 import ./brush { Pen, dot, fill, glow, outline, placed, stroke }
 
@@ -31,6 +32,23 @@ const craters: List<Marking> = [
   Marking { x: 0.42, y: -0.66, radius: 0.03 },
 ]
 
+// The seas run together into ragged patches, which are darker toward their middles.
+const sea_shades = trace_seas()
+
+fn trace_seas() -> List<List<Outline>> {
+  depth = sample(Point {}, 1.0, 56, at => {
+    var total =
+      0.07 * (17.0 * at.x + 3.0 * (9.0 * at.y).sin()).sin() * (14.0 * at.y + 5.0 * at.x).cos()
+    for sea in seas {
+      total += max(1.0 - (length(at.x - sea.x, at.y - sea.y) / sea.radius).powi(2), 0.0).powi(2)
+    }
+
+    total
+  })
+
+  [0.12, 0.3, 0.55, 0.85].map(level => depth.outlines(level))
+}
+
 // Each star's place is a share of the pond's width, so that they fill a pond of any size.
 const stars = scatter_stars()
 
@@ -57,7 +75,7 @@ pub fn paint_sky(pen: Pen, moon: Reflection) {
     dot(pen, at, 0.0006 * width * F64(2 + i % 4), "rgb(225 238 255 / {calm * calm * twinkle})")
   }
 
-  glow(pen, moon.center, 2.1 * moon.radius, "255 244 214", 0.6 * calm * calm)
+  glow(pen, moon.center, 2.1 * moon.radius, "225 236 255", 0.5 * calm * calm)
 }
 
 pub fn paint_moon(pen: Pen, moon: Reflection) {
@@ -66,7 +84,7 @@ pub fn paint_moon(pen: Pen, moon: Reflection) {
   stroke(pen, 0.07, "rgb(200 222 245 / 0.1)")
 
   // Broken pieces are dimmer, so that the ripples on top of them can be read.
-  fill(pen, "rgb({mix(188.0, 253.0, calm)} {mix(208.0, 247.0, calm)} 226)")
+  fill(pen, "rgb({mix(212.0, 253.0, calm)} {mix(222.0, 247.0, calm)} 226)")
   pen.save()
   pen.clip()
   placed(pen, moon.center, 0.0, () => {
@@ -79,19 +97,20 @@ pub fn paint_moon(pen: Pen, moon: Reflection) {
 
 fn paint_face(pen: Pen, clarity: F64) {
   pen.global_alpha = clarity
-  for sea in seas {
-    glow(pen, Point { x: sea.x, y: sea.y }, 1.1 * sea.radius, "128 140 165", 0.5)
+  for shade in sea_shades {
+    outline(pen, shade)
+    fill(pen, "rgb(128 138 165 / 0.09)")
   }
 
   for crater in craters {
     at = Point { x: crater.x, y: crater.y }
-    glow(pen, at, 3.5 * crater.radius, "255 255 248", 0.7)
+    glow(pen, at, 3.5 * crater.radius, "255 255 248", 0.5)
     dot(pen, at, 0.7 * crater.radius, "rgb(150 155 170 / 0.25)")
   }
 
   limb = pen.create_radial_gradient(0, 0, 0.75, 0, 0, 2.0)
   limb.add_color_stop(0, "rgb(90 125 170 / 0)")
-  limb.add_color_stop(1, "rgb(60 100 150 / 1)")
+  limb.add_color_stop(1, "rgb(70 110 160 / 0.85)")
   pen.fill_style = limb
   pen.fill_rect(-3, -3, 6, 6)
 }

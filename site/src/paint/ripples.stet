@@ -51,12 +51,12 @@ fn paint_crescent(pen: Pen, front: Front) {
   sag = 0.3 * ring_radius * front.bulge
   pen.begin_path()
   pen.move_to(-sag, -span)
-  pen.quadratic_curve_to(sag + 0.08, 0, -sag, span)
+  pen.quadratic_curve_to(sag + 0.05, 0, -sag, span)
   pen.quadratic_curve_to(sag - 0.15, 0, -sag, -span)
   pen.close_path()
-  stroke(pen, 0.06, ink)
+  stroke(pen, 0.06, "rgb(7 20 42 / 0.5)")
   fill(pen, if front.height > 0 { "rgb({crest_rgb})" } else { ink })
-  stroke(pen, 0.024, "rgb({rgb_of(front.height)})")
+  stroke(pen, 0.02, "rgb({rgb_of(front.height)})")
 }
 
 fn paint_height(pen: Pen, front: Front) {

@@ -2,10 +2,12 @@
 import browser
 import ../basin { Basin }
 import ../shapes/fronts { Front }
-import ../shapes/point { center_of }
+import ../shapes/point { center_of, ramp }
 import ../shapes/reflection { Reflection, Swell }
+import ./bank { paint_bank }
 import ./brush { Pen, dot }
 import ./moon { paint_moon, paint_sky }
+import ./plants { paint_reeds }
 import ./ripples { paint_ripples }
 
 // The share of the picture's width that the grid takes up. The bank has the rest.
@@ -13,17 +15,31 @@ pub const grid_share = 0.74
 
 pub data Scene { basin: Basin, fronts: List<Front>, unrest: F64, time: F64 }
 
-pub fn paint(pen: Pen, scene: Scene) {
+// The bank takes too long to paint at every frame, so it's kept on a canvas of its own.
+pub fn paint_backdrop(pen: Pen, basin: Basin) {
+  start_picture(pen, basin)
+  paint_bank(pen, basin)
+}
+
+pub fn paint(pen: Pen, scene: Scene, backdrop: HTMLCanvasElement) {
   swells = scene.fronts.map(it => Swell { at: it.tip, height: F64(it.height) * it.opacity })
   moon = Reflection(scene.basin, scene.unrest, scene.time, swells)
   start_picture(pen, scene.basin)
   paint_sky(pen, moon)
   paint_moon(pen, moon)
-  for square in scene.basin.squares_of(:water) {
-    dot(pen, center_of(square), 0.022, "rgb(120 165 205 / 0.5)")
-  }
-
+  paint_grid(pen, scene)
+  pen.save()
+  pen.reset_transform()
+  pen.draw_image(backdrop, 0, 0)
+  pen.restore()
+  for square in scene.basin.squares_of(:reeds) { paint_reeds(pen, square, scene.time) }
   paint_ripples(pen, scene.fronts)
+}
+
+// A speck marks each square, for as long as there's something to touch.
+fn paint_grid(pen: Pen, scene: Scene) {
+  color = "rgb(120 165 210 / {0.8 * ramp(scene.unrest, 0.0, 0.25)})"
+  for square in scene.basin.squares_of(:water) { dot(pen, center_of(square), 0.026, color) }
 }
 
 // Wipes the canvas, and scales it so that a square is one unit wide.
