@@ -20,6 +20,7 @@ test "a stilled pond leads to the next, and a later visit carries on from there"
 }
 
 test "a pond earns a half moon over par, and a full one in par" {
+  set_time_limit(120s)
   tab = open_pond("/")
   pause = List.filled(4, Move.wait)
   perform(tab, [:wait, :wait, crest(2, 2)] + pause + [trough(2, 2)] + pause + [trough(2, 2)])

@@ -1,10 +1,7 @@
-// The canvas, which is painted afresh at every frame.
+// The canvas, which is painted afresh at each frame in which something has moved.
 import browser
-import ./basin { Basin }
 import ./paint/scene { Scene }
 import ./play
-import ./shapes/fronts
-import ./shapes/reflection { unrest_of }
 
 // More pixels than this cost time, and nobody would see them.
 const most_pixels = 1600
@@ -21,28 +18,37 @@ fn animate(canvas: HTMLCanvasElement) {
   backdrop = document.create_element("canvas")
   pen = canvas.get_context("2d") else return
   backdrop_pen = backdrop.get_context("2d") else return
-  var painted: (Basin, Int)? = none
+  var painted: Scene? = none
+  var last_frame: F64? = none
   loop {
     now = await Window.next_frame()
-    water = play.game.water()
+
+    // A hidden tab gets no frames, so a long gap counts as a short one.
+    seconds = min(now - (last_frame else now), 250.0) / 1000.0
+    last_frame = now
+    play.animate(seconds, Window.matches_media("(prefers-reduced-motion: reduce)"))
+
+    next = current_scene()
     pixels = (F64(canvas.client_width) * window.device_pixel_ratio).to_int_clamped(1, most_pixels)
-    if painted != (water.basin, pixels) {
+    if painted?.basin != next.basin or pixels != canvas.width {
       resize(canvas, pixels)
       resize(backdrop, pixels)
-      scene.paint_backdrop(backdrop_pen, water.basin)
-      painted = (water.basin, pixels)
+      scene.paint_backdrop(backdrop_pen, next.basin)
+      painted = none
     }
 
-    scene.paint(
-      pen,
-      Scene {
-        basin: water.basin,
-        fronts: fronts.at_rest(water),
-        unrest: unrest_of(water, play.game.pond.start),
-        time: now / 1000.0,
-      },
-      backdrop,
-    )
+    if painted != next { scene.paint(pen, next, backdrop) }
+    painted = next
+  }
+}
+
+fn current_scene() -> Scene {
+  Scene {
+    basin: play.game.water().basin,
+    fronts: play.motion.fronts(play.game.water()),
+    splashes: play.motion.splashes,
+    unrest: play.motion.unrest,
+    time: play.motion.time,
   }
 }
 

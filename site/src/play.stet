@@ -7,6 +7,8 @@ import ./basin { Square }
 import ./game { Game }
 import ./place { Place }
 import ./progress { Progress }
+import ./shapes/motion { Motion }
+import ./shapes/reflection { unrest_of }
 import ./water { Move, Touch, Wave }
 
 live saved = storage.slot("progress", Progress())
@@ -15,6 +17,7 @@ pub live scores = @saved.value
 live asked_for = router.query("pond")
 pub var place = place_to_open()
 pub var game = Game(@place.pond())
+pub var motion = Motion(1.0)
 
 // The wave that the next touch sends.
 pub var finger = Wave.trough
@@ -39,6 +42,7 @@ task follow_address {
 fn begin(new_place: Place) {
   @place = new_place
   @game = Game(new_place.pond())
+  @motion.cut()
 }
 
 pub fn go_to(destination: Place) {
@@ -58,13 +62,25 @@ pub fn wait() { make(:wait) }
 
 fn make(move: Move) {
   if not @game.play(move) { return }
+  @motion.show_move(@game.water_at(@game.beat() - 1), move)
   if @game.is_won() { save_score(@place.key(), @game) }
 }
 
 fn save_score(key: Str, finished: Game) { @saved.change(it => it.record(key, finished)) }
 
 pub fn undo() {
-  if @game.beat() > 0 { @game.rewind(@game.beat() - 1) }
+  move = copy @game.moves.last() else return
+  @game.rewind(@game.beat() - 1)
+  @motion.show_undo(@game.water(), move)
 }
 
-pub fn start_over() { @game.rewind(0) }
+pub fn start_over() {
+  @game.rewind(0)
+  @motion.cut()
+}
+
+// Moves the picture on by a frame. The game itself never sees this time.
+pub fn animate(seconds: F64, is_motion_reduced: Bool) {
+  unrest = unrest_of(@game.water(), @game.pond.start)
+  if is_motion_reduced { @motion.settle(unrest) } else { @motion.advance(seconds, unrest) }
+}

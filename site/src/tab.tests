@@ -3,10 +3,11 @@ import test_tabs { BrowserTab, css, open_blank_tab }
 import ./helpers { trough }
 import ./water { Move }
 
-// Every frame is really painted, so the tests ask for few of them.
+// Every frame is really painted, so the tests ask for few, and for no needless motion.
 pub fn open_pond(address: Str) -> BrowserTab {
   tab = open_blank_tab()
   tab.set_frame_rate(5)
+  tab.set_reduced_motion(true)
   tab.visit(address)
   tab
 }

@@ -84,7 +84,7 @@ pub fn paint_moon(pen: Pen, moon: Reflection) {
   stroke(pen, 0.07, "rgb(200 222 245 / 0.1)")
 
   // Broken pieces are dimmer, so that the ripples on top of them can be read.
-  fill(pen, "rgb({mix(212.0, 253.0, calm)} {mix(222.0, 247.0, calm)} 226)")
+  fill(pen, "rgb({mix(226.0, 253.0, calm)} {mix(229.0, 247.0, calm)} 226)")
   pen.save()
   pen.clip()
   placed(pen, moon.center, 0.0, () => {

@@ -1,6 +1,7 @@
 // Paints the ripples. A crest is solid gold and a trough is hollow blue, so shape alone tells them
 // apart.
 import browser
+import math { tau }
 import ../shapes/fronts { Front, ring_radius }
 import ../shapes/point { Point, angle_of }
 import ./brush { Pen, dot, fill, glow, placed, stroke }
@@ -33,6 +34,11 @@ fn in_frame_of(pen: Pen, front: Front, draw: fn()) {
 fn paint_wake(pen: Pen, front: Front) {
   glow(pen, Point { x: -0.12 * front.bulge }, 0.4, "7 20 42", 0.62)
   glow(pen, Point { x: -0.04 * front.bulge }, 0.3, rgb_of(front.height), 0.25)
+
+  // The faint ring shows which square the ripple is on.
+  pen.begin_path()
+  pen.arc(-ring_radius * front.bulge, 0, ring_radius - 0.02, 0, tau)
+  stroke(pen, 0.014, "rgb({rgb_of(front.height)} / {0.26 * front.bulge})")
   for (behind, span, strength) in [(0.17, 0.13, 0.8), (0.25, 0.07, 0.5)] {
     pen.begin_path()
     add_curve(pen, -behind * front.bulge, span, 0.42 * span * front.bulge)

@@ -2,10 +2,12 @@
 import browser
 import ../basin { Basin }
 import ../shapes/fronts { Front }
+import ../shapes/motion { Splash }
 import ../shapes/point { center_of, ramp }
 import ../shapes/reflection { Reflection, Swell }
 import ./bank { paint_bank }
 import ./brush { Pen, dot }
+import ./life { paint_fireflies, paint_koi, paint_splash }
 import ./moon { paint_moon, paint_sky }
 import ./plants { paint_reeds }
 import ./ripples { paint_ripples }
@@ -13,7 +15,7 @@ import ./ripples { paint_ripples }
 // The share of the picture's width that the grid takes up. The bank has the rest.
 pub const grid_share = 0.74
 
-pub data Scene { basin: Basin, fronts: List<Front>, unrest: F64, time: F64 }
+pub data Scene { basin: Basin, fronts: List<Front>, splashes: List<Splash>, unrest: F64, time: F64 }
 
 // The bank takes too long to paint at every frame, so it's kept on a canvas of its own.
 pub fn paint_backdrop(pen: Pen, basin: Basin) {
@@ -26,14 +28,17 @@ pub fn paint(pen: Pen, scene: Scene, backdrop: HTMLCanvasElement) {
   moon = Reflection(scene.basin, scene.unrest, scene.time, swells)
   start_picture(pen, scene.basin)
   paint_sky(pen, moon)
+  paint_koi(pen, moon)
   paint_moon(pen, moon)
   paint_grid(pen, scene)
+  for splash in scene.splashes { paint_splash(pen, splash, moon.center) }
   pen.save()
   pen.reset_transform()
   pen.draw_image(backdrop, 0, 0)
   pen.restore()
   for square in scene.basin.squares_of(:reeds) { paint_reeds(pen, square, scene.time) }
   paint_ripples(pen, scene.fronts)
+  paint_fireflies(pen, moon.center, scene.time)
 }
 
 // A speck marks each square, for as long as there's something to touch.

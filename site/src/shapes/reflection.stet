@@ -5,7 +5,7 @@ import ./contour { Outline, sample }
 import ./point { Point, length, middle_of, mix, ramp }
 
 // Even one ripple leaves the moon plainly broken.
-const least_unrest = 0.25
+pub const least_unrest = 0.25
 
 // These are measured in radii of the moon.
 const reach = 2.2

@@ -1,0 +1,63 @@
+import test_tabs { BrowserTab, TestColor, css, wait }
+import ./helpers { trough }
+import ./tab { open_pond, perform, score, still_first_pond }
+
+with test_tabs
+
+// The color at a point on a pond that's `size` squares wide, measured in squares.
+fn color_at(tab: BrowserTab, size: F64, x: F64, y: F64) -> TestColor {
+  grid = tab.bounding_box(css(".squares"))
+  canvas = tab.bounding_box(css("canvas"))
+  scale = grid.width / size
+  tab.color_at(css("canvas"), grid.x - canvas.x + x * scale, grid.y - canvas.y + y * scale)
+}
+
+fn is_gold(color: TestColor) -> Bool { color.r > 240 and color.b < 110 }
+
+fn is_ink(color: TestColor) -> Bool { color.r < 15 and color.b < 45 }
+
+fn is_moonlit(color: TestColor) -> Bool { color.r > 190 and color.b > 180 }
+
+// Whether there's any dark water on a line down the middle of the first pond's moon.
+fn is_moon_cracked(tab: BrowserTab) -> Bool {
+  List.filled_by(40, i => 1.5 + 0.05 * F64(i)).any(y => not is_moonlit(color_at(tab, 5.0, 2.7, y)))
+}
+
+test "a crest is solid gold and a trough is hollow, on the side of the square that it's going to" {
+  tab = open_pond("/")
+  wait(400ms)
+  expect is_gold(color_at(tab, 5.0, 0.84, 2.5)) and not is_gold(color_at(tab, 5.0, 0.16, 2.5))
+  expect not is_ink(color_at(tab, 5.0, 3.84, 3.5))
+  perform(tab, [trough(2, 3)])
+  wait(400ms)
+  expect is_gold(color_at(tab, 5.0, 1.84, 2.5)) and not is_gold(color_at(tab, 5.0, 0.84, 2.5))
+  expect is_ink(color_at(tab, 5.0, 3.84, 3.5))
+}
+
+test "the moon gathers when the pond is stilled, and breaks again on Undo" {
+  set_time_limit(120s)
+  tab = open_pond("/")
+  tab.set_reduced_motion(false)
+  wait(2s)
+  expect is_moon_cracked(tab) and score(tab) == "4 0 1 0"
+  still_first_pond(tab)
+  wait(3s)
+  expect not is_moon_cracked(tab)
+  tab.click("Undo")
+  wait(1s)
+  expect is_moon_cracked(tab) and is_gold(color_at(tab, 5.0, 2.84, 2.5))
+}
+
+test "a new pond's stones are painted where they stand, at any size of window" {
+  tab = open_pond("/?pond=3")
+  wait(400ms)
+  tab.click("Ponds")
+  tab.click("Stepping Stones. Par 3")
+  for (width, height) in [(1200, 700), (390, 800)] {
+    tab.resize(width, height)
+    wait(400ms)
+    stone = color_at(tab, 6.0, 4.5, 1.5)
+    water = color_at(tab, 6.0, 5.5, 1.3)
+    expect stone.b - stone.g < 25 and stone.r > 45 and water.b > 2 * water.r
+  }
+}
