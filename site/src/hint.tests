@@ -1,0 +1,77 @@
+import ./basin { Square }
+import ./garden { lessons }
+import ./helpers { crest, trough }
+import ./place { LessonNumber }
+import ./water { Move }
+
+fn game_after(number: Int, moves: [Move]) -> Game {
+  var game = Game(lessons[number - 1].pond)
+  for move in moves { _ = game.play(move) }
+  game
+}
+
+fn trough_at(x: Int, y: Int, beat: Int) -> Hint {
+  :touch_at(Touch { square: Square { x, y }, wave: :trough }, beat)
+}
+
+test "a player who's on the pond's way is shown its next touch" {
+  expect hint_for(game_after(1, [])) == trough_at(2, 2, 2)
+  expect hint_for(game_after(6, [:wait, :wait, :wait, trough(2, 2)])) == :only_wait
+}
+
+test "a ring that was missed is offered again when it next closes" {
+  expect hint_for(game_after(1, [:wait, :wait, :wait])) == trough_at(2, 2, 7)
+}
+
+test "a wasted touch is taken back" {
+  expect hint_for(game_after(1, [:wait, crest(1, 1), :wait])) == :go_back(1)
+}
+
+test "a good touch is kept, even though it isn't the one that the pond was built from" {
+  late = List.filled(12, Move.wait) + [trough(1, 3)]
+  expect hint_for(game_after(3, late)) is :touch_at(_, 13)
+  expect hint_for(game_after(3, late + [trough(2, 2)])) == :go_back(13)
+}
+
+fn follow_hint(edit game: Game) {
+  match hint_for(game) {
+    :only_wait => expect game.play(:wait)
+    :go_back(beat) => game.rewind(beat)
+    :touch_at(touch, beat) => {
+      while game.beat() < beat { expect game.play(:wait) }
+      expect game.play(:touch(touch))
+    }
+  }
+}
+
+// A player waits, touches a ripple, or follows a hint.
+type Step = wait | cancel(ripple: u8) | follow_hint
+
+test "whatever has been played, following the hints stills the pond in par" (
+  number: LessonNumber,
+  steps: List<Step>,
+) {
+  set_time_limit(120s)
+  var game = game_after(number, [])
+  for step in steps {
+    if game.is_won() { return }
+    courses = game.water().ripples.keys()
+    match step {
+      :wait => expect game.play(:wait)
+      :follow_hint => follow_hint(edit game)
+      :cancel(ripple) => {
+        course = courses[Int(ripple) % courses.size]
+        wave = Wave.canceling(game.water().height(course))
+        expect game.play(:touch(Touch { square: course.square, wave }))
+      }
+    }
+  }
+
+  // Once waiting is enough, the hints let a player finish, even over par.
+  is_all_but_won = least_touches(game.water()) == 0
+  for _ in 0..30 {
+    if not game.is_won() { follow_hint(edit game) }
+  }
+
+  expect game.is_won() and (is_all_but_won or game.touches() == game.pond.par())
+}
