@@ -8,6 +8,7 @@
   --mist: #a3b6c9;
   --crest: #ffc45c;
   --trough: #68deff;
+  --firefly: #cdff82;
   --line: rgb(163 182 201 / 0.22);
   --serif: "Iowan Old Style", "Palatino Linotype", Palatino, Georgia, "Liberation Serif", serif;
   --font-heading: var(--serif);
@@ -100,8 +101,9 @@ body, .night {
 
 .controls { grid-area: controls; display: grid; gap: 0.6rem; touch-action: manipulation }
 .fingers { display: grid; grid-template-columns: 1fr 1fr; gap: 0.6rem }
-.tools { display: flex; justify-content: space-between }
-.tools button { min-height: 2.75rem; padding-inline: 0.6rem; color: var(--mist) }
+.tools { display: grid; grid-template-columns: repeat(3, 1fr) }
+.tools button { min-height: 2.75rem; padding-inline: 0.3rem; color: var(--mist) }
+.tools .urged { color: var(--firefly) }
 
 .finger, .wait, .next, .best { min-height: 3.25rem; font-size: 1rem }
 .finger { border: 1px solid var(--line); background: none; color: var(--mist) }

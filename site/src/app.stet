@@ -29,7 +29,7 @@ view Page() {
       <Picture/>
       <Squares/>
     </div>
-    <p class="advice" role="status">{words.remark(play.place, play.game)}</p>
+    <p class="advice" role="status">{words.remark(play.place, play.game, play.hint)}</p>
     <Score/>
     <Controls/>
     if @is_picking { <Picker on.close={@is_picking = false}/> }

@@ -30,6 +30,15 @@ pub view Controls() {
         <Icon name={icons.rotate_ccw}/>
         "Start over"
       </button>
+      <button
+        class="ghost"
+        class.urged={play.hint is some(:go_back(_))}
+        disabled={play.game.is_won()}
+        on.click={play.ask_for_hint()}
+      >
+        <Icon name={icons.sparkles}/>
+        if play.hint is some(:go_back(_)) { "Go back" } else { "Hint" }
+      </button>
     </div>
   </div>
 }

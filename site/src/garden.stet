@@ -9,7 +9,7 @@ pub data Lesson { title: Text, advice: Text, pond: Pond }
 pub const lessons: List<Lesson> = [
   Lesson {
     title: "First Ring",
-    advice: "Ripples that meet on one square make a ring. Touch a ring of crests with a trough, and it’s gone.",
+    advice: "Ripples have broken the moon. Wait two beats for these four crests to meet in a ring, then touch it with a trough.",
     pond: pond_of(
       """
         # . . . #
@@ -110,7 +110,7 @@ pub const lessons: List<Lesson> = [
   },
   Lesson {
     title: "Heron’s Corner",
-    advice: "Point at a square to see how far its ripples would run.",
+    advice: "A ripple never leaves its row or its column. Look for the places where lasting ripples cross.",
     pond: pond_of(
       """
         # . . . . . #

@@ -47,6 +47,7 @@ fn current_scene() -> Scene {
     basin: play.game.water().basin,
     fronts: play.motion.fronts(play.game.water()),
     splashes: play.motion.splashes,
+    hinted: play.hinted_square,
     unrest: play.motion.unrest,
     time: play.motion.time,
   }

@@ -61,3 +61,12 @@ test "a new pond's stones are painted where they stand, at any size of window" {
     expect stone.b - stone.g < 25 and stone.r > 45 and water.b > 2 * water.r
   }
 }
+
+test "the firefly rings the square that the hint names" {
+  tab = open_pond("/?pond=3")
+  wait(400ms)
+  expect color_at(tab, 5.0, 1.5, 3.98).g < 245
+  tab.click("Hint")
+  wait(400ms)
+  expect color_at(tab, 5.0, 1.5, 3.98) == TestColor { r: 205, g: 255, b: 130, a: 255 }
+}

@@ -5,6 +5,7 @@ import storage
 import time
 import ./basin { Square }
 import ./game { Game }
+import ./hint { Hint, hint_for }
 import ./place { Place }
 import ./progress { Progress }
 import ./shapes/motion { Motion }
@@ -21,6 +22,17 @@ pub var motion = Motion(1.0)
 
 // The wave that the next touch sends.
 pub var finger = Wave.trough
+
+// The first pond is a lesson, so there the hint is always showing.
+var requested_hint: Hint? = none
+live is_coached = @place == :garden(1) and not @game.is_won()
+pub live hint: Hint? = if @is_coached { hint_for(@game) } else { @requested_hint }
+
+pub live hinted_square: Square? = if @hint is some(:touch_at(touch, _)) {
+  touch.square
+} else {
+  none
+}
 
 pub fn tonight() -> Place {
   :night(locale.local_date(Clock.now()) else time.date(Clock.now()))
@@ -42,6 +54,7 @@ task follow_address {
 fn begin(new_place: Place) {
   @place = new_place
   @game = Game(new_place.pond())
+  @requested_hint = none
   @motion.cut()
 }
 
@@ -62,8 +75,14 @@ pub fn wait() { make(:wait) }
 
 fn make(move: Move) {
   if not @game.play(move) { return }
+  if @game.is_won() or not is_still_good(@requested_hint, move) { @requested_hint = none }
   @motion.show_move(@game.water_at(@game.beat() - 1), move)
   if @game.is_won() { save_score(@place.key(), @game) }
+}
+
+// A hint lasts through the waits that it asks for.
+fn is_still_good(given: Hint?, move: Move) -> Bool {
+  move == :wait and given is some(:touch_at(_, beat)) and beat >= @game.beat()
 }
 
 fn save_score(key: Str, finished: Game) { @saved.change(it => it.record(key, finished)) }
@@ -71,12 +90,23 @@ fn save_score(key: Str, finished: Game) { @saved.change(it => it.record(key, fin
 pub fn undo() {
   move = copy @game.moves.last() else return
   @game.rewind(@game.beat() - 1)
+  @requested_hint = none
   @motion.show_undo(@game.water(), move)
 }
 
-pub fn start_over() {
-  @game.rewind(0)
+pub fn start_over() { go_back_to(0) }
+
+fn go_back_to(beat: Int) {
+  @game.rewind(beat)
+  @requested_hint = none
   @motion.cut()
+}
+
+// If the hint that's showing says to go back, asking again does so.
+pub fn ask_for_hint() {
+  if @game.is_won() { return }
+  if @hint is some(:go_back(beat)) { go_back_to(beat) }
+  @requested_hint = hint_for(@game)
 }
 
 // Moves the picture on by a frame. The game itself never sees this time.

@@ -2,6 +2,7 @@
 import ./basin { Course, Direction, Square }
 import ./game { Game }
 import ./garden { lessons }
+import ./hint { Hint }
 import ./lanes { least_touches }
 import ./place { Place }
 import ./water { Water }
@@ -49,11 +50,13 @@ pub fn caption_of(place: Place) -> Text {
 pub fn touches(count: Int) -> Text { count.with_noun("touch", "touches") }
 
 // What there is to say about a game as it stands.
-pub fn remark(place: Place, game: Game) -> Text {
+pub fn remark(place: Place, game: Game, hint: Hint?) -> Text {
   if game.is_won() { return verdict(game) }
-  if least_touches(game.water()) == 0 {
-    return "Every ripple that’s left is bound for the reeds. You need only wait."
-  }
+  if least_touches(game.water()) == 0 { return suggestion(:only_wait, game.beat()) }
+
+  // The first pond's own advice is its first hint.
+  is_opening = place == :garden(1) and game.beat() == 0
+  if hint is some(given) and not is_opening { return suggestion(given, game.beat()) }
 
   match place {
     :garden(number) => lessons[number - 1].advice
@@ -62,6 +65,20 @@ pub fn remark(place: Place, game: Game) -> Text {
       "This pond grew from a seed. Send its address to a friend, and they’ll get the same one."
   }
 }
+
+fn suggestion(hint: Hint, now: Int) -> Text {
+  match hint {
+    :only_wait => "Every ripple that’s left is bound for the reeds. You need only wait."
+    :go_back(beat) =>
+      "The firefly sees no way to par from here, but it does from {beats(now - beat)} ago."
+    :touch_at(touch, beat) => {
+      when = if beat == now { "Now" } else { "Wait {beats(beat - now)}, then" }
+      "{when} touch the firefly’s square ({name_of(touch.square)}) with a {touch.wave.name}."
+    }
+  }
+}
+
+fn beats(count: Int) -> Text { count.with_noun("beat", "beats") }
 
 fn verdict(game: Game) -> Text {
   par = game.pond.par()

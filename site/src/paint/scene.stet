@@ -1,6 +1,6 @@
 // Puts the picture together, from the bottom of the pond to the top.
 import browser
-import ../basin { Basin }
+import ../basin { Basin, Square }
 import ../shapes/fronts { Front }
 import ../shapes/motion { Splash }
 import ../shapes/point { center_of, ramp }
@@ -8,6 +8,7 @@ import ../shapes/reflection { Reflection, Swell }
 import ./bank { paint_bank }
 import ./brush { Pen, dot }
 import ./life { paint_fireflies, paint_koi, paint_splash }
+import ./marks { paint_hint }
 import ./moon { paint_moon, paint_sky }
 import ./plants { paint_reeds }
 import ./ripples { paint_ripples }
@@ -15,7 +16,14 @@ import ./ripples { paint_ripples }
 // The share of the picture's width that the grid takes up. The bank has the rest.
 pub const grid_share = 0.74
 
-pub data Scene { basin: Basin, fronts: List<Front>, splashes: List<Splash>, unrest: F64, time: F64 }
+pub data Scene {
+  basin: Basin,
+  fronts: List<Front>,
+  splashes: List<Splash>,
+  hinted: Square?,
+  unrest: F64,
+  time: F64,
+}
 
 // The bank takes too long to paint at every frame, so it's kept on a canvas of its own.
 pub fn paint_backdrop(pen: Pen, basin: Basin) {
@@ -38,6 +46,7 @@ pub fn paint(pen: Pen, scene: Scene, backdrop: HTMLCanvasElement) {
   pen.restore()
   for square in scene.basin.squares_of(:reeds) { paint_reeds(pen, square, scene.time) }
   paint_ripples(pen, scene.fronts)
+  if scene.hinted is some(square) { paint_hint(pen, square, scene.time) }
   paint_fireflies(pen, moon.center, scene.time)
 }
 
