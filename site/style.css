@@ -59,6 +59,7 @@ body, .night {
 .squares { position: absolute; display: grid; grid-auto-rows: 1fr }
 .squares [role="row"] { display: grid; grid-auto-flow: column; grid-auto-columns: 1fr }
 .squares .open { cursor: pointer }
+.squares :focus-visible { border-radius: 50%; outline: 2px solid var(--moonlight); outline-offset: 0 }
 
 .masthead { grid-area: masthead; display: flex; align-items: center; padding-top: 1.25rem }
 

@@ -1,6 +1,7 @@
 import icons { Icon }
 import site
-import ./controls { Controls, Score }
+import ./controls { Buttons, Controls, Score }
+import ./keys
 import ./picker { Picker }
 import ./picture { Picture }
 import ./play
@@ -13,13 +14,15 @@ var is_picking = false
 
 view Page() {
   <title>"{words.title_of(play.place)} · Mend the Moon’s Reflection"</title>
-  <main class="night dark">
+  <main class="night dark" on.keydown={keys.press(event)}>
     <header class="masthead">
       <h1>"Mend the Moon’s Reflection"</h1>
-      <button class="ghost" on.click={@is_picking = true}>
-        <Icon name={icons.map}/>
-        "Ponds"
-      </button>
+      <Buttons class="menu">
+        <button class="ghost" on.click={@is_picking = true}>
+          <Icon name={icons.map}/>
+          "Ponds"
+        </button>
+      </Buttons>
     </header>
     <div class="heading">
       <p>{words.caption_of(play.place)}</p>

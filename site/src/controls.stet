@@ -18,8 +18,15 @@ pub view Score() {
   </dl>
 }
 
+// Space waits a beat, unless the keyboard has moved the focus to a button. So a click mustn't.
+pub view Buttons(children: view(), ...div) {
+  <div ... on.mousedown.prevent={} on.keydown={if event.key == " " { event.stop_propagation() }}>
+    children()
+  </div>
+}
+
 pub view Controls() {
-  <div class="controls">
+  <Buttons class="controls">
     if play.game.is_won() { <Onward/> } else { <Moves/> }
     <div class="tools">
       <button class="ghost" disabled={play.game.beat() == 0} on.click={play.undo()}>
@@ -40,7 +47,7 @@ pub view Controls() {
         if play.hint is some(:go_back(_)) { "Go back" } else { "Hint" }
       </button>
     </div>
-  </div>
+  </Buttons>
 }
 
 view Moves() {

@@ -1,7 +1,9 @@
 // The canvas, which is painted afresh at each frame in which something has moved.
 import browser
+import ./aim
 import ./paint/scene { Scene }
 import ./play
+import ./water { Touch }
 
 // More pixels than this cost time, and nobody would see them.
 const most_pixels = 1600
@@ -47,10 +49,16 @@ fn current_scene() -> Scene {
     basin: play.game.water().basin,
     fronts: play.motion.fronts(play.game.water()),
     splashes: play.motion.splashes,
+    aim: aimed_touch(),
     hinted: play.hinted_square,
     unrest: play.motion.unrest,
     time: play.motion.time,
   }
+}
+
+fn aimed_touch() -> Touch? {
+  square = try aim.target
+  if play.can_touch(square) { Touch { square, wave: play.finger } } else { none }
 }
 
 fn resize(canvas: HTMLCanvasElement, pixels: Int) {

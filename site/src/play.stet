@@ -69,6 +69,10 @@ pub fn go_on() { go_to(@place.next(fresh_seed())) }
 
 pub fn choose(wave: Wave) { @finger = wave }
 
+pub fn can_touch(square: Square) -> Bool {
+  @game.water().basin.is_water(square) and not @game.is_won()
+}
+
 pub fn touch(square: Square, wave: Wave) { make(:touch(Touch { square, wave })) }
 
 pub fn wait() { make(:wait) }

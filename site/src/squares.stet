@@ -1,5 +1,6 @@
 // The hidden grid, which lies over the canvas. It takes the touches, and tells a screen reader what
 // is on each square.
+import ./aim
 import ./basin { Square }
 import ./paint/scene { grid_share }
 import ./play
@@ -8,7 +9,13 @@ import ./words
 pub view Squares() {
   live size = play.game.water().basin.size
 
-  <div class="squares" role="grid" aria-label="The pond" style.inset="{50.0 * (1.0 - grid_share)}%">
+  <div
+    on.mousedown.prevent={}
+    class="squares"
+    role="grid"
+    aria-label="The pond"
+    style.inset="{50.0 * (1.0 - grid_share)}%"
+  >
     for y in 0..@size {
       <div role="row">
         for x in 0..@size { <Cell square={Square { x, y }}/> }
@@ -18,12 +25,22 @@ pub view Squares() {
 }
 
 view Cell(square: Square) {
+  fn touch(is_swapped: Bool) {
+    play.touch(square, if is_swapped { play.finger.opposite() } else { play.finger })
+  }
+
   <div
     role="gridcell"
     id="square-{square.x}-{square.y}"
-    class.open={play.game.water().basin.is_water(square) and not play.game.is_won()}
+    tabindex={if square == aim.cursor { 0 } else { -1 }}
+    class.open={play.can_touch(square)}
     aria-label={words.describe(play.game.water(), square)}
-    on.click={play.touch(square, if event.shift { play.finger.opposite() } else { play.finger })}
-    on.contextmenu.prevent={play.touch(square, play.finger.opposite())}
+    on.click={touch(event.shift)}
+    on.contextmenu.prevent={touch(true)}
+    on.keydown={if event.key == "Enter" and not event.repeat { touch(event.shift) }}
+    on.pointerenter={if not event.touch { aim.point_at(square) }}
+    on.pointerleave={aim.leave(square)}
+    on.focus={aim.focus_on(square)}
+    on.blur={aim.leave(square)}
   ></div>
 }

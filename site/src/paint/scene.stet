@@ -5,10 +5,11 @@ import ../shapes/fronts { Front }
 import ../shapes/motion { Splash }
 import ../shapes/point { center_of, ramp }
 import ../shapes/reflection { Reflection, Swell }
+import ../water { Touch }
 import ./bank { paint_bank }
 import ./brush { Pen, dot }
 import ./life { paint_fireflies, paint_koi, paint_splash }
-import ./marks { paint_hint }
+import ./marks { paint_aim, paint_hint }
 import ./moon { paint_moon, paint_sky }
 import ./plants { paint_reeds }
 import ./ripples { paint_ripples }
@@ -20,6 +21,7 @@ pub data Scene {
   basin: Basin,
   fronts: List<Front>,
   splashes: List<Splash>,
+  aim: Touch?,
   hinted: Square?,
   unrest: F64,
   time: F64,
@@ -39,6 +41,7 @@ pub fn paint(pen: Pen, scene: Scene, backdrop: HTMLCanvasElement) {
   paint_koi(pen, moon)
   paint_moon(pen, moon)
   paint_grid(pen, scene)
+  if scene.aim is some(touch) { paint_aim(pen, scene.basin, touch) }
   for splash in scene.splashes { paint_splash(pen, splash, moon.center) }
   pen.save()
   pen.reset_transform()

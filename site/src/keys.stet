@@ -1,0 +1,43 @@
+// The keyboard's shortcuts. The help lists them from the same table that runs them.
+import widgets/shortcuts { Command, Listener }
+import ./aim
+import ./basin { Direction }
+import ./play
+
+table Action | label: Str                   | keys: Str {
+  wait       | "Wait a beat"                | "space"
+  swap       | "Swap crest and trough"      | "x"
+  undo       | "Undo"                       | "z"
+  start_over | "Start over"                 | "r"
+  hint       | "Hint"                       | "h"
+  next       | "Next pond, once it’s still" | "n"
+}
+
+pub const commands = Action.all.map(id => Command { id, label: id.label, keys: id.keys })
+
+var listener = Listener()
+
+pub fn press(event: KeyEvent) {
+  if arrow(event.key) is some(direction) and not (event.alt or event.ctrl or event.meta) {
+    event.prevent_default()
+    aim.move_cursor(direction)
+  }
+
+  chosen = @listener.press(event, commands) else return
+  match chosen {
+    :wait => play.wait()
+    :swap => play.choose(play.finger.opposite())
+    :undo => play.undo()
+    :start_over => play.start_over()
+    :hint => play.ask_for_hint()
+    :next => if play.game.is_won() { play.go_on() }
+  }
+}
+
+table arrow(key: Str) -> Direction? {
+  "ArrowUp"    => :north
+  "ArrowRight" => :east
+  "ArrowDown"  => :south
+  "ArrowLeft"  => :west
+  else         => none
+}

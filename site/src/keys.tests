@@ -1,0 +1,58 @@
+import test_tabs
+import ./tab { heading, label_of, open_pond, score, square }
+
+with test_tabs
+
+test "a pond can be played with the keyboard alone" {
+  tab = open_pond("/?pond=2")
+  for key in ["n", "space", "space", "space", "space", "space", "z", "x", "up", "left"] {
+    tab.press(key)
+  }
+
+  expect score(tab) == "4 0 1 4" and tab.is_focused(square(1, 1))
+  tab.press("enter")
+  expect score(tab) == "0 1 1 5"
+  tab.press("n")
+  expect heading(tab) == ["Pond 3 of 15", "Two Rings"]
+}
+
+test "holding Enter makes one touch, and R starts over" {
+  tab = open_pond("/?pond=2")
+  tab.press("down")
+  tab.key_down("enter")
+  tab.key_repeat("enter")
+  tab.key_up("enter")
+  expect score(tab) == "8 1 1 1" and label_of(tab, 2, 4) == "row 5, column 3: trough going down"
+  tab.press("r")
+  expect score(tab) == "4 0 1 0"
+}
+
+test "Space still waits after a button has been clicked, but presses one that was tabbed to" {
+  tab = open_pond("/?pond=2")
+  tab.press("space")
+  tab.press("space")
+  tab.click("Undo")
+  tab.press("space")
+  expect score(tab) == "4 0 1 2"
+  tab.focus("Undo")
+  tab.press("space")
+  expect score(tab) == "4 0 1 1"
+}
+
+test "the cursor stops at the edge, and stays on the grid of a smaller pond" {
+  tab = open_pond("/?pond=15")
+  for _ in 0..6 { tab.press("right") }
+  expect tab.is_focused(square(6, 2))
+  tab.click("Ponds")
+  tab.click("Two Rings. Par 2")
+  expect tab.attribute(square(4, 2), "tabindex") == "0"
+}
+
+test "keys don't reach the pond through a dialog" {
+  tab = open_pond("/?pond=2")
+  tab.press("space")
+  tab.click("Ponds")
+  tab.press("z")
+  tab.press("escape")
+  expect score(tab) == "4 0 1 1"
+}
