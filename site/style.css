@@ -65,12 +65,13 @@ body, .night {
 
 .masthead h1 {
   flex: 1;
-  font: italic 400 1.05rem/1.2 var(--serif);
+  font: italic 400 1rem/1.2 var(--serif);
   letter-spacing: 0;
   color: var(--mist);
 }
 
-.masthead button { color: var(--mist) }
+.menu { display: flex; margin-inline-end: -0.5rem }
+.menu button { padding-inline: 0.5rem; color: var(--mist) }
 
 .heading { grid-area: heading }
 .heading p, .score dt { font-size: 0.72rem; letter-spacing: 0.1em; text-transform: uppercase; color: var(--mist) }
@@ -131,6 +132,7 @@ button.primary:hover { background: white }
 .moon .rim { fill: none; stroke: var(--mist); stroke-opacity: 0.55 }
 
 dialog { border: 1px solid var(--line); background: #0c1826; color: var(--moonlight) }
+dialog h3 { font: italic 400 1.1rem var(--serif); color: var(--mist) }
 dialog::backdrop { background: rgb(3 8 14 / 0.7) }
 
 /* On a tall screen the pond goes in the middle, and its bank runs off the sides. */

@@ -1,6 +1,7 @@
 import icons { Icon }
 import site
 import ./controls { Buttons, Controls, Score }
+import ./help { Help }
 import ./keys
 import ./picker { Picker }
 import ./picture { Picture }
@@ -10,7 +11,9 @@ import ./words
 
 const config = site.Config { base: "./" }
 
-var is_picking = false
+type Overlay = picker | help
+
+var overlay: Overlay? = none
 
 view Page() {
   <title>"{words.title_of(play.place)} · Mend the Moon’s Reflection"</title>
@@ -18,9 +21,12 @@ view Page() {
     <header class="masthead">
       <h1>"Mend the Moon’s Reflection"</h1>
       <Buttons class="menu">
-        <button class="ghost" on.click={@is_picking = true}>
+        <button class="ghost" on.click={@overlay = :picker}>
           <Icon name={icons.map}/>
           "Ponds"
+        </button>
+        <button class="ghost icon" aria-label="How to play" on.click={@overlay = :help}>
+          <Icon name={icons.circle_question_mark}/>
         </button>
       </Buttons>
     </header>
@@ -35,6 +41,7 @@ view Page() {
     <p class="advice" role="status">{words.remark(play.place, play.game, play.hint)}</p>
     <Score/>
     <Controls/>
-    if @is_picking { <Picker on.close={@is_picking = false}/> }
+    if @overlay == :picker { <Picker on.close={@overlay = none}/> }
+    if @overlay == :help { <Help on.close={@overlay = none}/> }
   </main>
 }

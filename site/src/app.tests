@@ -56,3 +56,12 @@ test "Start over goes back to the first beat, where there's nothing to undo" {
   tab.click("Start over")
   expect score(tab) == "4 0 1 0" and tab.is_disabled("Undo")
 }
+
+test "the help lists the keys, and leaves the game as it was" {
+  tab = open_pond("/")
+  wait_beats(tab, 1)
+  tab.click("How to play")
+  expect tab.is_visible("Swap crest and trough")
+  tab.click("Close")
+  expect not tab.is_visible("Swap crest and trough") and score(tab) == "4 0 1 1"
+}

@@ -1,5 +1,3 @@
-h3 { font: italic 400 1.1rem var(--serif); color: var(--mist) }
-
 .garden, .beyond { display: grid; gap: 0.4rem }
 .garden { grid-template-columns: repeat(5, 1fr) }
 .beyond { grid-template-columns: repeat(4, 1fr) }

@@ -1,0 +1,38 @@
+// The dialog that explains the rules.
+import icons { Icon }
+import widgets/shortcuts
+import ./emblems { Moon, Ring }
+import ./keys
+import ./panel { Panel }
+
+pub view Help(on.close) {
+  <Panel title="How to mend the moon" on.close={on.close()}>
+    <ul class="rules">
+      <li>
+        <Icon name={icons.hourglass}/>
+        "Ripples move one square each beat, and a beat passes only when you wait or touch the water. Waiting is free."
+      </li>
+      <li>
+        <Ring wave={:crest}/>
+        "A touch sends a crest or a trough in all four directions. A right click, or Shift, sends the kind that you haven’t chosen."
+      </li>
+      <li>
+        <Ring wave={:trough}/>
+        "A crest and a trough cancel if they’re on the same square and going the same way. Two of a kind add up. Any others pass through each other."
+      </li>
+      <li>
+        <Icon name={icons.sprout}/>
+        "Stones and the bank turn a ripple round. Reeds absorb it."
+      </li>
+      <li>
+        <Moon phase={:full}/>
+        "The moon is whole when every ripple is gone. Par is the fewest touches that can do it."
+      </li>
+    </ul>
+    <div class="wide-only">
+      <h3>"Keys"</h3>
+      <p class="muted">"The arrow keys choose a square, and Enter touches it."</p>
+      <shortcuts.Sheet class="keys" commands={keys.commands}/>
+    </div>
+  </Panel>
+}
