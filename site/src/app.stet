@@ -1,5 +1,6 @@
 import icons { Icon }
 import site
+import ./chimes
 import ./controls { Buttons, Controls, Score }
 import ./help { Help }
 import ./keys
@@ -18,18 +19,7 @@ var overlay: Overlay? = none
 view Page() {
   <title>"{words.title_of(play.place)} · Mend the Moon’s Reflection"</title>
   <main class="night dark" on.keydown={keys.press(event)}>
-    <header class="masthead">
-      <h1>"Mend the Moon’s Reflection"</h1>
-      <Buttons class="menu">
-        <button class="ghost" on.click={@overlay = :picker}>
-          <Icon name={icons.map}/>
-          "Ponds"
-        </button>
-        <button class="ghost icon" aria-label="How to play" on.click={@overlay = :help}>
-          <Icon name={icons.circle_question_mark}/>
-        </button>
-      </Buttons>
-    </header>
+    <Masthead/>
     <div class="heading">
       <p>{words.caption_of(play.place)}</p>
       <h2>{words.title_of(play.place)}</h2>
@@ -44,4 +34,26 @@ view Page() {
     if @overlay == :picker { <Picker on.close={@overlay = none}/> }
     if @overlay == :help { <Help on.close={@overlay = none}/> }
   </main>
+}
+
+view Masthead() {
+  <header class="masthead">
+    <h1>"Mend the Moon’s Reflection"</h1>
+    <Buttons class="menu">
+      <button class="ghost" on.click={@overlay = :picker}>
+        <Icon name={icons.map}/>
+        "Ponds"
+      </button>
+      <button
+        class="ghost icon"
+        aria-label={if chimes.is_on { "Turn sound off" } else { "Turn sound on" }}
+        on.click={chimes.toggle()}
+      >
+        <Icon name={if chimes.is_on { icons.volume_2 } else { icons.volume_x }}/>
+      </button>
+      <button class="ghost icon" aria-label="How to play" on.click={@overlay = :help}>
+        <Icon name={icons.circle_question_mark}/>
+      </button>
+    </Buttons>
+  </header>
 }

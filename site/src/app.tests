@@ -65,3 +65,10 @@ test "the help lists the keys, and leaves the game as it was" {
   tab.click("Close")
   expect not tab.is_visible("Swap crest and trough") and score(tab) == "4 0 1 1"
 }
+
+test "sound stays off once it's been turned off" {
+  tab = open_pond("/")
+  tab.click("Turn sound off")
+  tab.reload()
+  expect tab.is_visible("Turn sound on")
+}

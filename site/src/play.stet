@@ -4,6 +4,7 @@ import router
 import storage
 import time
 import ./basin { Square }
+import ./chimes
 import ./game { Game }
 import ./hint { Hint, hint_for }
 import ./place { Place }
@@ -81,6 +82,7 @@ fn make(move: Move) {
   if not @game.play(move) { return }
   if @game.is_won() or not is_still_good(@requested_hint, move) { @requested_hint = none }
   @motion.show_move(@game.water_at(@game.beat() - 1), move)
+  chimes.sound_last_move(@game)
   if @game.is_won() { save_score(@place.key(), @game) }
 }
 

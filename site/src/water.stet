@@ -65,6 +65,13 @@ pub fn Water.touched(take self, touch: Touch) -> Water {
   water
 }
 
+// The ripples that a touch would cancel, or at least lower.
+pub fn Water.canceled_by(self, touch: Touch) -> List<Course> {
+  Direction.all
+    .map(direction => Course { square: touch.square, direction })
+    .filter(course => @height(course) * touch.wave.height < 0)
+}
+
 // The water one beat later.
 pub fn Water.advanced(take self) -> Water {
   claim result.basin == @basin

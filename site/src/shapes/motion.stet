@@ -1,6 +1,5 @@
 // The picture follows the game a moment behind. This is how far it has got, which the rules never
 // depend on.
-import ../basin { Course, Direction }
 import ../water { Move, Touch, Water }
 import ./fronts { Front }
 import ./point { Point, mix }
@@ -26,16 +25,9 @@ pub fn Motion.new(unrest: F64) -> Motion { Motion { unrest } }
 
 pub fn Motion.show_move(edit self, before: Water, move: Move) {
   @beat = Beat { before, move, is_undone: false }
-  if move is :touch(touch) {
-    @splashes.push(Splash { touch, canceled: canceled_by(before, touch) })
-  }
-}
-
-fn canceled_by(water: Water, touch: Touch) -> List<Point> {
-  Direction.all
-    .map(direction => Course { square: touch.square, direction })
-    .filter(course => water.height(course) * touch.wave.height < 0)
-    .map(course => fronts.resting(course, 0).tip)
+  :touch(touch) = move else return
+  canceled = before.canceled_by(touch).map(course => fronts.resting(course, 0).tip)
+  @splashes.push(Splash { touch, canceled })
 }
 
 pub fn Motion.show_undo(edit self, before: Water, move: Move) {
