@@ -8,6 +8,9 @@ import ./water { Touch }
 // More pixels than this cost time, and nobody would see them.
 const most_pixels = 1600
 
+// Most of a game is spent thinking, when half as many frames look the same and spare the battery.
+const idle_frame_ms = 28.0
+
 pub view Picture() {
   <canvas
     role="img"
@@ -24,6 +27,9 @@ fn animate(canvas: HTMLCanvasElement) {
   var last_frame: F64? = none
   loop {
     now = await Window.next_frame()
+    if last_frame is some(last) and now - last < idle_frame_ms and play.motion.is_idle() {
+      continue
+    }
 
     // A hidden tab gets no frames, so a long gap counts as a short one.
     seconds = min(now - (last_frame else now), 250.0) / 1000.0

@@ -60,6 +60,9 @@ pub fn Motion.advance(edit self, seconds: F64, unrest: F64) {
   if unrest > 0.0 { @unrest = max(@unrest, least_unrest) }
 }
 
+// Whether nothing is moving but the slow sway of the garden.
+pub fn Motion.is_idle(self) -> Bool { @beat is none and @splashes.is_empty() }
+
 // The ripples to draw, given the water that the game has reached.
 pub fn Motion.fronts(self, water: Water) -> List<Front> {
   beat = @beat else return fronts.at_rest(water)
