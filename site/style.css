@@ -138,7 +138,7 @@ dialog::backdrop { background: rgb(3 8 14 / 0.7) }
 /* On a tall screen the pond goes in the middle, and its bank runs off the sides. */
 @media (max-aspect-ratio: 1.15), (max-width: 40rem) {
   .night {
-    --stage: min(120vw, max(100dvh - 22rem, 24rem));
+    --stage: min(120vw, max(100dvh - 19.5rem, 20rem));
     grid-template:
       "masthead" auto
       "heading" auto
@@ -151,10 +151,14 @@ dialog::backdrop { background: rgb(3 8 14 / 0.7) }
   }
 
   .stage { justify-self: center; margin-block: -0.75rem }
-  .masthead { padding-top: 0.4rem }
   .masthead, .heading, .advice { z-index: 1 }
+}
+
+/* Where there's little height to spare, the words and buttons are packed closer. */
+@media (max-aspect-ratio: 1.15), (max-width: 40rem), (max-height: 33rem) {
+  .masthead { padding-top: 0.4rem }
   .heading h2 { font-size: 1.5rem }
-  .advice { min-height: 4.2em; margin: 0; font-size: 1rem; line-height: 1.35 }
+  .advice { min-height: 4.4em; margin: 0; font-size: 1rem; line-height: 1.35 }
   .score { margin-bottom: 0.6rem; padding-block: 0.3rem }
   .score dd { font-size: 1.25rem }
   .controls { grid-template-columns: 2fr 1.05fr; gap: 0.3rem 0.4rem }

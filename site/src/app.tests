@@ -1,4 +1,4 @@
-import test_tabs { role, wait }
+import test_tabs { css, open_blank_tab, role, wait }
 import ./tab { label_of, open_pond, score, square, wait_beats }
 
 with test_tabs
@@ -71,4 +71,32 @@ test "sound stays off once it's been turned off" {
   tab.click("Turn sound off")
   tab.reload()
   expect tab.is_visible("Turn sound on")
+}
+
+test "the whole pond and every button fit the window" {
+  set_time_limit(120s)
+  tab = open_pond("/")
+  for (width, height) in [(360, 640), (390, 800), (844, 390), (820, 1100), (1280, 720)] {
+    tab.resize(width, height)
+    expect not tab.overflows_horizontally(css("html"))
+    for box in tab.bounding_boxes(css(".squares, button")) {
+      expect box.x >= 0.0 and box.x + box.width <= F64(width)
+      expect box.y >= 0.0 and box.y + box.height <= F64(height)
+    }
+  }
+}
+
+test "a tap on a touch screen is one touch" {
+  tab = open_blank_tab()
+  tab.add_touch_screen()
+  tab.set_frame_rate(5)
+  tab.visit("/?pond=2")
+  tab.tap("Crest")
+  tab.tap(square(2, 2))
+  expect score(tab) == "8 1 1 1" and label_of(tab, 2, 3) == "row 4, column 3: crest going down"
+}
+
+test "random clicks and keys never break the page" {
+  set_time_limit(180s)
+  open_pond("/?pond=7").run_random_steps(80)
 }

@@ -1,6 +1,6 @@
 import test_tabs { BrowserTab, TestColor, css, wait }
 import ./helpers { trough }
-import ./tab { open_pond, perform, score, still_first_pond }
+import ./tab { open_pond, perform, score, square, still_first_pond }
 
 with test_tabs
 
@@ -69,4 +69,20 @@ test "the firefly rings the square that the hint names" {
   tab.click("Hint")
   wait(400ms)
   expect color_at(tab, 5.0, 1.5, 3.98) == TestColor { r: 205, g: 255, b: 130, a: 255 }
+}
+
+test "the square under the mouse is tinted like the chosen wave, until the mouse leaves" {
+  tab = open_pond("/")
+  wait(400ms)
+  plain = color_at(tab, 5.0, 3.7, 4.7)
+  tab.hover(square(3, 4))
+  wait(400ms)
+  for_trough = color_at(tab, 5.0, 3.7, 4.7)
+  tab.press("x")
+  wait(400ms)
+  for_crest = color_at(tab, 5.0, 3.7, 4.7)
+  expect for_trough.b > plain.b + 15 and for_crest.r > for_trough.r + 15
+  tab.hover("Ponds")
+  wait(400ms)
+  expect color_at(tab, 5.0, 3.7, 4.7) == plain
 }
