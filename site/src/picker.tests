@@ -1,7 +1,7 @@
 import test_tabs { css, role }
 import time
 import ./helpers { crest, trough }
-import ./tab { advice, heading, open_pond, perform, score, still_first_pond, wait_beats }
+import ./tab { advice, heading, open_pond, perform, score, square, still_first_pond, wait_beats }
 import ./water { Move }
 
 with test_tabs
@@ -87,4 +87,13 @@ test "scores from two tabs are both kept" {
   perform(second, [:wait, :wait, :wait, :wait, crest(1, 1)])
   first.visit("/")
   expect first.address() == "/?pond=3"
+}
+
+test "a double click is one touch, and on a pond's tile it touches no water" {
+  tab = open_pond("/")
+  tab.click("Ponds")
+  tab.double_click("Heron’s Corner. Par 4")
+  expect score(tab) == "14 0 4 0"
+  tab.double_click(square(3, 3))
+  expect tab.texts(css(".score dd"))[1] == "1"
 }

@@ -24,6 +24,8 @@ pub view Squares() {
   </div>
 }
 
+// The second half of a double click is ignored. It would waste a touch, even on a pond that the
+// first half had only just chosen.
 view Cell(square: Square) {
   fn touch(is_swapped: Bool) {
     play.touch(square, if is_swapped { play.finger.opposite() } else { play.finger })
@@ -35,7 +37,7 @@ view Cell(square: Square) {
     tabindex={if square == aim.cursor { 0 } else { -1 }}
     class.open={play.can_touch(square)}
     aria-label={words.describe(play.game.water(), square)}
-    on.click={touch(event.shift)}
+    on.click={if event.click_count <= 1 { touch(event.shift) }}
     on.contextmenu.prevent={touch(true)}
     on.keydown={if event.key == "Enter" and not event.repeat { touch(event.shift) }}
     on.pointerenter={if not event.touch { aim.point_at(square) }}
