@@ -163,6 +163,7 @@ dialog::backdrop { background: rgb(3 8 14 / 0.7) }
   .score dd { font-size: 1.25rem }
   .controls { grid-template-columns: 2fr 1.05fr; gap: 0.3rem 0.4rem }
   .fingers { gap: 0.4rem }
-  .finger, .wait, .best { padding-inline: 0.4rem; font-size: 0.95rem }
+  .finger, .wait { padding-inline: 0.4rem; font-size: 0.95rem }
+  .best { flex-direction: column; gap: 0.1rem; font-size: 0.85rem }
   .tools { grid-column: 1 / -1 }
 }

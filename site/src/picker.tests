@@ -69,8 +69,8 @@ test "a wild pond's address gives the same pond again, and its way stills it" {
 test "the nightly pond is named for today" {
   tab = open_pond("/")
   tab.click("Ponds")
-  tab.click("The Nightly Pond. Par 4")
-  expect heading(tab) == ["{time.date(Clock.now())}", "The Nightly Pond"]
+  tab.click("Nightly Pond. Par 4")
+  expect heading(tab) == ["{time.date(Clock.now())}", "Nightly Pond"]
 }
 
 test "a mistyped address and damaged scores both lead to the first pond" {
@@ -96,4 +96,13 @@ test "a double click is one touch, and on a pond's tile it touches no water" {
   expect score(tab) == "14 0 4 0"
   tab.double_click(square(3, 3))
   expect tab.texts(css(".score dd"))[1] == "1"
+}
+
+test "the garden's last pond leads out to the wild" {
+  set_time_limit(120s)
+  tab = open_pond("/?pond=15")
+  perform(tab, Place.garden(15).pond().way)
+  expect score(tab) == "0 7 7 16" and advice(tab).contains("The garden ends here")
+  tab.click("Next pond")
+  expect heading(tab)[1] == "A Deep Pond"
 }

@@ -34,7 +34,7 @@ fn ripple_on(water: Water, course: Course) -> Text? {
 pub fn title_of(place: Place) -> Text {
   match place {
     :garden(number) => lessons[number - 1].title
-    :night(_) => "The Nightly Pond"
+    :night(_) => "Nightly Pond"
     :wild(depth, _) => "A {depth.label} Pond"
   }
 }
@@ -51,6 +51,10 @@ pub fn touches(count: Int) -> Text { count.with_noun("touch", "touches") }
 
 // What there is to say about a game as it stands.
 pub fn remark(place: Place, game: Game, hint: Hint?) -> Text {
+  if game.is_won() and place == :garden(lessons.size) {
+    return "{verdict(game)} The garden ends here, but the wild ponds go on."
+  }
+
   if game.is_won() { return verdict(game) }
   if least_touches(game.water()) == 0 { return suggestion(:only_wait, game.beat()) }
 

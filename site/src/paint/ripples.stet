@@ -32,7 +32,7 @@ fn in_frame_of(pen: Pen, front: Front, draw: fn()) {
 }
 
 fn paint_wake(pen: Pen, front: Front) {
-  glow(pen, Point { x: -0.12 * front.bulge }, 0.4, "7 20 42", 0.62)
+  glow(pen, Point { x: -0.12 * front.bulge }, 0.42, "7 20 42", 0.85)
   glow(pen, Point { x: -0.04 * front.bulge }, 0.3, rgb_of(front.height), 0.25)
 
   // The faint ring shows which square the ripple is on.

@@ -1,5 +1,6 @@
 // The shape of the moon's reflection. Cracks run across it, and heal one by one as the water calms.
 import ../basin { Basin }
+import ../lanes { is_lasting }
 import ../water { Water }
 import ./contour { Outline, sample }
 import ./point { Point, length, middle_of, mix, ramp }
@@ -18,8 +19,16 @@ pub fn unrest_of(water: Water, start: Water) -> F64 {
   claim (result == 0.0) == water.is_still()
 
   if water.is_still() { return 0.0 }
-  percent = (100 * water.ripple_count() / max(start.ripple_count(), 1)).clamp(0, 125)
+  percent = (100 * trouble_in(water) / max(trouble_in(start), 1)).clamp(0, 125)
   least_unrest + (1.0 - least_unrest) * F64(percent) / 100.0
+}
+
+// A ripple that's bound for the reeds counts for little, so that the moon answers a good touch at
+// once.
+fn trouble_in(water: Water) -> Int {
+  water.ripples
+    .map((course, height) => height.abs() * (if is_lasting(water.basin, course) { 4 } else { 1 }))
+    .sum()
 }
 
 // A ripple pushes aside the piece of the moon that it's under.

@@ -29,3 +29,8 @@ test "unrest falls with the number of ripples, and has a limit however many are 
   expect unrest_of(played(pond.start, pond.way), pond.start) == 0.0
   expect unrest_of(played(pond.start, List.filled(9, crest(2, 2))), pond.start) == 1.1875
 }
+
+test "the moon gathers when lasting ripples are traded for ones that the reeds will take" {
+  pond = lessons[5].pond
+  expect unrest_of(played(pond.start, pond.way[..4]), pond.start) == 0.4375
+}
