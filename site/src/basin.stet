@@ -101,6 +101,10 @@ pub fn Basin.squares_of(self, ground: Ground) -> List<Square> {
 // Where a ripple is one beat later, or none if reeds have absorbed it. A bounce takes a whole beat,
 // half to reach the stone and half to come back.
 pub fn Basin.onward(self, course: Course) -> Course? {
+  spec meets = @ground_at(course.square.neighbor(course.direction))
+  claim (result is none) == (meets == :reeds)
+  claim if result is some(next) { (next.direction == course.direction) == (meets == :water) }
+
   ahead = course.square.neighbor(course.direction)
   match @ground_at(ahead) {
     :water => Course { ..course, square: ahead }

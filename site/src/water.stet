@@ -127,3 +127,18 @@ pub proof fn still_water_stays_still(water: Water) {
   require water.is_still()
   claim water.after(:wait).is_still()
 }
+
+// Only reeds can finish a pond for a player who just waits.
+pub proof fn waiting_loses_no_ripple(water: Water, course: Course) {
+  require water.height(course) != 0
+  require water.basin.ground_at(course.square.neighbor(course.direction)) != :reeds
+  claim not water.after(:wait).is_still()
+}
+
+// A touch can't calm a ripple on some other square.
+pub proof fn a_touch_has_no_reach(water: Water, touch: Touch, course: Course) {
+  require water.allows(:touch(touch)) and course.square != touch.square
+  claim if water.height(course) != 0 and water.basin.onward(course) is some(next) {
+    water.after(:touch(touch)).height(next) == water.height(course)
+  }
+}
