@@ -1,4 +1,4 @@
-import test_tabs
+import test_tabs { css }
 import ./helpers { crest, trough }
 import ./tab { advice, open_pond, perform, score, wait_beats }
 
@@ -53,4 +53,12 @@ test "a hint doesn't outlive the position that it was for" {
   tab.click("Ponds")
   tab.click("Midnight. Par 6")
   expect advice(tab) == "Before each touch, ask where its spare ripples will go."
+}
+
+test "the count of touches is marked only once it's over par" {
+  tab = open_pond("/")
+  perform(tab, [trough(1, 1)])
+  expect tab.count(css(".over")) == 0
+  perform(tab, [trough(3, 3)])
+  expect tab.texts(css(".over")) == ["2"]
 }

@@ -56,3 +56,12 @@ test "keys don't reach the pond through a dialog" {
   tab.press("escape")
   expect score(tab) == "4 0 1 1"
 }
+
+test "Shift and Enter send the other wave, and H asks for a hint" {
+  tab = open_pond("/?pond=2")
+  tab.press("down")
+  tab.press("shift+enter")
+  expect label_of(tab, 2, 4) == "row 5, column 3: crest going down"
+  tab.press("h")
+  expect tab.is_visible("Go back") and score(tab) == "8 1 1 1"
+}

@@ -1,5 +1,5 @@
 import test_tabs { BrowserTab, TestColor, css, wait }
-import ./helpers { trough }
+import ./helpers { crest, trough }
 import ./tab { open_pond, perform, score, square, still_first_pond }
 
 with test_tabs
@@ -85,4 +85,23 @@ test "the square under the mouse is tinted like the chosen wave, until the mouse
   tab.hover("Ponds")
   wait(400ms)
   expect color_at(tab, 5.0, 3.7, 4.7) == plain
+}
+
+test "reeds are painted on their square" {
+  tab = open_pond("/?pond=6")
+  wait(400ms)
+  reeds = color_at(tab, 5.0, 2.5, 4.6)
+  water = color_at(tab, 5.0, 1.5, 4.6)
+  expect reeds.g > reeds.b and water.b > water.g
+}
+
+test "a ripple of height 2 has a badge at its tip" {
+  tab = open_pond("/")
+  perform(tab, [:wait, :wait, crest(2, 2)])
+  wait(400ms)
+  expect is_gold(color_at(tab, 5.0, 3.955, 2.5))
+  tab.click("Start over")
+  perform(tab, [crest(2, 2)])
+  wait(400ms)
+  expect is_gold(color_at(tab, 5.0, 3.84, 2.5)) and not is_gold(color_at(tab, 5.0, 3.955, 2.5))
 }
