@@ -24,8 +24,7 @@ pub view Squares() {
   </div>
 }
 
-// The second half of a double click is ignored. It would waste a touch, even on a pond that the
-// first half had only just chosen.
+// The second half of a double click is ignored, since it would waste a touch.
 view Cell(square: Square) {
   fn touch(is_swapped: Bool) {
     play.touch(square, if is_swapped { play.finger.opposite() } else { play.finger })

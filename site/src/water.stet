@@ -135,10 +135,16 @@ pub proof fn waiting_loses_no_ripple(water: Water, course: Course) {
   claim not water.after(:wait).is_still()
 }
 
-// A touch can't calm a ripple on some other square.
-pub proof fn a_touch_has_no_reach(water: Water, touch: Touch, course: Course) {
-  require water.allows(:touch(touch)) and course.square != touch.square
-  claim if water.height(course) != 0 and water.basin.onward(course) is some(next) {
-    water.after(:touch(touch)).height(next) == water.height(course)
-  }
+// A move's touch meets the ripples on its own square before they travel, and reaches no others.
+pub proof fn a_touch_comes_before_its_beat(
+  water: Water,
+  touch: Touch,
+  course: Course,
+  next: Course,
+) {
+  require water.allows(:touch(touch)) and water.basin.is_water(course.square)
+  require water.basin.onward(course) == next
+
+  spec added = if course.square == touch.square { touch.wave.height } else { 0 }
+  claim water.after(:touch(touch)).height(next) == water.height(course) + added
 }
