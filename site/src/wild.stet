@@ -1,4 +1,6 @@
-// Grows a new pond from a seed. The same seed always gives the same pond.
+// Grows a new pond from a seed. The same seed must always give the same pond, since addresses and
+// saved scores name ponds by their seeds. So any change to what's drawn here, or in what order,
+// breaks those, and only the draws that `random` promises to keep between releases are used.
 import random { Rng }
 import ./basin { Basin, Course, Direction, Square }
 import ./lanes { is_lasting, least_touches }
@@ -68,13 +70,17 @@ fn random_moves(basin: Basin, recipe: Recipe, edit rng: Rng) -> List<Move> {
 }
 
 fn canceling_touch(water: Water, edit rng: Rng) -> Touch? {
-  course = try rng.choice(water.ripples.keys())
+  course = try one_of(water.ripples.keys(), edit rng)
   Touch { square: course.square, wave: Wave.canceling(water.height(course)) }
 }
 
 fn random_touch(basin: Basin, edit rng: Rng) -> Touch {
-  square = rng.choice(basin.squares_of(:water)) else panic("a recipe leaves some water")
-  Touch { square, wave: if rng.chance(0.5) { :crest } else { :trough } }
+  square = one_of(basin.squares_of(:water), edit rng) else panic("a recipe leaves some water")
+  Touch { square, wave: if rng.float() < 0.5 { :crest } else { :trough } }
+}
+
+fn one_of<T: Copy>(items: [T], edit rng: Rng) -> T? {
+  if items.is_empty() { none } else { items[rng.below(items.size)] }
 }
 
 fn tangle_count(pond: Pond) -> Int {
