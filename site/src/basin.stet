@@ -18,11 +18,20 @@ pub table Direction.opposite(self) -> Direction {
   :west  => :east
 }
 
+// A step goes to a square that shares a side, and no two directions take the same step.
+claim every d: Direction { d.dx.abs() + d.dy.abs() == 1 }
+
+claim every a: Direction {
+  every b: Direction { (a == b) == (a.dx == b.dx and a.dy == b.dy) }
+}
+
 claim every d: Direction { d.opposite().dx == -d.dx and d.opposite().dy == -d.dy }
 
 pub data Square { x: Int, y: Int }
 
 pub fn Square.neighbor(self, direction: Direction) -> Square {
+  claim result.x - @x == direction.dx and result.y - @y == direction.dy
+
   Square { x: @x + direction.dx, y: @y + direction.dy }
 }
 
@@ -81,6 +90,8 @@ table ground_marked(mark: Str) -> Ground? {
 pub fn Basin.has(self, square: Square) -> Bool { 0 <= square.x < @size and 0 <= square.y < @size }
 
 pub fn Basin.ground_at(self, square: Square) -> Ground {
+  claim if min(square.x, square.y) < 0 or max(square.x, square.y) >= @size { result == :bank }
+
   if @has(square) { @squares[square.y * @size + square.x] } else { :bank }
 }
 
@@ -104,6 +115,19 @@ pub fn Basin.onward(self, course: Course) -> Course? {
   spec meets = @ground_at(course.square.neighbor(course.direction))
   claim (result is none) == (meets == :reeds)
   claim if result is some(next) { (next.direction == course.direction) == (meets == :water) }
+
+  // Over water it moves exactly one square, the way that it's going.
+  claim if meets == :water and result is some(next) {
+    next.square.x - course.square.x == course.direction.dx
+      and next.square.y - course.square.y == course.direction.dy
+  }
+
+  // A bounce leaves it on its own square, going the opposite way.
+  claim if meets is :stone | :bank and result is some(next) {
+    next.square == course.square
+      and next.direction.dx == -course.direction.dx
+      and next.direction.dy == -course.direction.dy
+  }
 
   ahead = course.square.neighbor(course.direction)
   match @ground_at(ahead) {

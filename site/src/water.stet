@@ -6,6 +6,8 @@ pub table Wave | height: Int {
   trough       | -1
 }
 
+claim Wave.crest.height == 1 and Wave.trough.height == -1
+
 pub fn Wave.opposite(self) -> Wave {
   if self == :crest { :trough } else { :crest }
 }
