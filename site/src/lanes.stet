@@ -10,8 +10,13 @@
 import ./basin { Basin, Course, Direction, Square }
 import ./water { Water }
 
+part proofs/counting
+
 // A lane is named by the course that runs into its west or north end.
 fn lane_of(basin: Basin, course: Course) -> Course {
+  require basin.is_water(course.square)
+  claim result == lane_for(basin, course)
+
   direction = if is_across(course) { Direction.west } else { Direction.north }
   Course { square: far_end(basin, Course { ..course, direction }), direction }
 }
@@ -20,8 +25,15 @@ fn is_across(course: Course) -> Bool { course.direction is :east | :west }
 
 // The last square of water in a course's direction.
 pub fn far_end(basin: Basin, course: Course) -> Square {
+  require basin.is_water(course.square)
+  claim result == end_of(basin, course.square, course.direction)
+
   var square = course.square
   while basin.is_water(square.neighbor(course.direction)) {
+    invariant basin.is_water(square)
+    invariant end_of(basin, square, course.direction)
+      == end_of(basin, course.square, course.direction)
+
     square = square.neighbor(course.direction)
   }
 
@@ -30,6 +42,9 @@ pub fn far_end(basin: Basin, course: Course) -> Square {
 
 // Whether a ripple on this course would bounce to and fro for ever.
 pub fn is_lasting(basin: Basin, course: Course) -> Bool {
+  require basin.is_water(course.square)
+  claim result == lasts(basin, course)
+
   [course.direction, course.direction.opposite()].all(direction => {
     end = far_end(basin, Course { ..course, direction })
     basin.ground_at(end.neighbor(direction)) != :reeds
@@ -37,25 +52,59 @@ pub fn is_lasting(basin: Basin, course: Course) -> Bool {
 }
 
 fn team_of(course: Course) -> Int {
+  claim result == team_for(course)
+
   edge = if course.direction is :east | :south { 1 } else { 0 }
   (course.square.x + course.square.y + edge).floor_mod(2)
 }
 
-// No way to still this water has fewer touches, though it may need more. This is 0 exactly when
-// waiting is enough.
-pub fn least_touches(water: Water) -> Int {
+// The total height of each team, in each lane that has a lasting ripple.
+fn teams_in(water: Water) -> Map<Course, [Int; 2]> {
+  claim every lane: Course {
+    tally(result, lane) == (team_size(water, lane, 0), team_size(water, lane, 1))
+  }
+
+  claim every course, _ in water.ripples {
+    if lasts(water.basin, course) { result.has(lane_for(water.basin, course)) }
+  }
+
   var teams = Map<Course, [Int; 2]>()
   for course, height in water.ripples {
+    invariant every lane: Course {
+      tally(teams, lane).0 + size_among(water.basin, _rest.entry_list(), lane, 0)
+        == team_size(water, lane, 0)
+    }
+
+    invariant every lane: Course {
+      tally(teams, lane).1 + size_among(water.basin, _rest.entry_list(), lane, 1)
+        == team_size(water, lane, 1)
+    }
+
     if not is_lasting(water.basin, course) { continue }
     edit sizes = teams.get_or_insert(lane_of(water.basin, course), [0, 0])
     sizes[team_of(course)] += height.abs()
   }
 
+  teams
+}
+
+// No way to still this water has fewer touches, though it may need more. This is 0 exactly when
+// waiting is enough.
+pub fn least_touches(water: Water) -> Int {
+  claim result == touches_needed(water)
+
+  teams = teams_in(water)
   var for_rows = 0, for_columns = 0
   for lane, sizes in teams {
+    invariant for_rows + needed_by(_rest.entry_list(), true) == needed_by(teams.entry_list(), true)
+    invariant for_columns + needed_by(_rest.entry_list(), false)
+      == needed_by(teams.entry_list(), false)
+
     needed = max(sizes[0], sizes[1])
     if is_across(lane) { for_rows += needed } else { for_columns += needed }
   }
 
+  proof lanes_add_up(water, teams, true)
+  proof lanes_add_up(water, teams, false)
   max(for_rows, for_columns)
 }
