@@ -1,6 +1,6 @@
 // One attempt at a pond, which remembers each beat so that it can be taken back.
-import ./pond { Pond, touch_count }
-import ./water { Move, Water }
+import ./pond { Pond }
+import ./water { Move, Water, touch_count }
 
 // `waters` has the water at the start, and then after each move. Nothing but a move changes it, and
 // no move is made once it's still.

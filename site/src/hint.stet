@@ -1,8 +1,7 @@
 // Finds the next step toward stilling a pond in par, from wherever the player has got to.
 import ./game { Game }
 import ./lanes { least_touches }
-import ./pond { touch_count }
-import ./water { Touch, Water, Wave }
+import ./water { Touch, Water, Wave, touch_count }
 
 // A hint never asks for a longer wait than this, and a search tries only so many touches, so that
 // the page doesn't stall. What it misses is covered by going back to the pond's own way.

@@ -8,9 +8,10 @@
 // to each team of one row's lane, and of one column's. So a lane needs at least as many touches as
 // its larger team has ripples, and a pond needs as many as its rows do, and as its columns do.
 import ./basin { Basin, Course, Direction, Square }
-import ./water { Water }
+import ./water { Move, Water, added_by, is_history, leads_to, touch_count }
 
 part proofs/counting
+part proofs/bound
 
 // A lane is named by the course that runs into its west or north end.
 fn lane_of(basin: Basin, course: Course) -> Course {
@@ -107,4 +108,13 @@ pub fn least_touches(water: Water) -> Int {
   proof lanes_add_up(water, teams, true)
   proof lanes_add_up(water, teams, false)
   max(for_rows, for_columns)
+}
+
+// However it's played, water is never stilled in fewer touches than the bound.
+pub proof fn no_way_has_fewer_touches(waters: [Water], moves: [Move]) {
+  require is_history(waters, moves) and waters[moves.size].is_still()
+  claim touch_count(moves) >= touches_needed(waters[0])
+
+  for_one_axis(waters, moves, true)
+  for_one_axis(waters, moves, false)
 }

@@ -1,6 +1,6 @@
 // A pond is a puzzle: some troubled water, and a way to calm it.
 import ./basin { Basin }
-import ./water { Move, Touch, Water }
+import ./water { Move, Touch, Water, touch_count }
 
 // Other files can't make a Pond except by `build`, so every pond that's played keeps these claims.
 pub type Pond { pub readonly start: Water, pub readonly way: List<Move> }
@@ -48,8 +48,6 @@ fn waits_to_drain(take water: Water) -> List<Move> {
 
   waits
 }
-
-pub fn touch_count(moves: [Move]) -> Int { moves.count(move => move is :touch(_)) }
 
 // The number of touches to aim for.
 pub fn Pond.par(self) -> Int { touch_count(@way) }

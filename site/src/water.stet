@@ -22,6 +22,8 @@ pub data Touch { square: Square, wave: Wave }
 // Each move takes one beat, and nothing else moves the water.
 pub type Move = wait | touch(Touch)
 
+pub fn touch_count(moves: [Move]) -> Int { moves.count(move => move is :touch(_)) }
+
 // Ripples that share a square and a direction are one ripple, so each course has one height.
 pub type Water { pub readonly basin: Basin, pub readonly ripples: Map<Course, Int> }
   claim every course, height in @ripples { height != 0 and @basin.is_water(course.square) }
@@ -117,11 +119,38 @@ pub fn Water.allows(self, move: Move) -> Bool {
 
 pub fn Water.after(take self, move: Move) -> Water {
   require @allows(move)
+  claim leads_to(self, move, result)
 
   match move {
     :wait => @advanced()
     :touch(touch) => @touched(touch).advanced()
   }
+}
+
+// What a move adds to each of a square's four directions, before the beat.
+pub spec fn added_by(move: Move, square: Square) -> Int {
+  if move is :touch(touch) and touch.square == square { touch.wave.height } else { 0 }
+}
+
+// All that a move does. Each ripple arrives with what the touch added to it, unless the reeds take
+// it, and there are no others.
+pub spec fn leads_to(water: Water, move: Move, next: Water) -> Bool {
+  basin = water.basin
+  arrives = every course: Course {
+    if basin.is_water(course.square) and basin.onward(course) is some(onward) {
+      next.height(onward) == water.height(course) + added_by(move, course.square)
+    }
+  }
+
+  next.basin == basin
+    and arrives
+    and every course, _ in next.ripples { basin.backward(course) is not none }
+}
+
+// Whether `waters` has some water, and then what each of the moves has made of it in turn.
+pub spec fn is_history(waters: [Water], moves: [Move]) -> Bool {
+  waters.size == moves.size + 1
+    and every beat in 0..moves.size { leads_to(waters[beat], moves[beat], waters[beat + 1]) }
 }
 
 // Stillness lasts: a mended moon never breaks by itself.
