@@ -1,6 +1,7 @@
 // One attempt at a pond, which remembers each beat so that it can be taken back.
+import ./lanes { no_way_has_fewer_touches }
 import ./pond { Pond }
-import ./water { Move, Water, touch_count }
+import ./water { Move, Water, is_history, touch_count }
 
 // `waters` has the water at the start, and then after each move. Nothing but a move changes it, and
 // no move is made once it's still.
@@ -11,6 +12,7 @@ pub type Game { pub readonly pond: Pond, pub readonly moves: List<Move>, waters:
       and @waters[beat].allows(@moves[beat])
       and identical(@waters[beat + 1], @waters[beat].after(@moves[beat]))
   }
+  claim is_history(@waters, @moves)
 
 pub fn Game.new(take pond: Pond) -> Game {
   claim identical(result.pond, pond) and result.moves.is_empty() and not result.is_won()
@@ -57,4 +59,12 @@ pub fn Game.rewind(edit self, beat: Int) {
 
   @moves.truncate(beat)
   @waters.truncate(beat + 1)
+}
+
+// What the page says of a game in par is true: it can't be done in fewer.
+pub proof fn par_is_never_beaten(game: Game) {
+  require game.is_won()
+  claim game.touches() >= game.pond.par()
+
+  no_way_has_fewer_touches(game.waters, game.moves)
 }

@@ -5,7 +5,7 @@ import ./water { Move, Touch }
 
 pub data Lesson { title: Text, advice: Text, pond: Pond }
 
-// A constant is worked out by the compiler, so a pond that its touches don't calm stops the build.
+// A constant is worked out by the compiler, so a pond that can't be built stops the build.
 pub const lessons: List<Lesson> = [
   Lesson {
     title: "First Ring",
@@ -281,5 +281,5 @@ fn pond_of(drawing: Str, cues: [Cue]) -> Pond {
   }
 
   basin = Basin.parse(drawing) else panic("a garden pond is drawn wrongly")
-  Pond.build(basin, moves) else panic("a garden pond's touches don't calm it")
+  Pond.build(basin, moves) else panic("a garden pond's touches don't calm it, or are too many")
 }

@@ -1,11 +1,14 @@
 // A pond is a puzzle: some troubled water, and a way to calm it.
 import ./basin { Basin }
+import ./lanes { least_touches, touches_needed }
 import ./water { Move, Touch, Water, touch_count }
 
 // Other files can't make a Pond except by `build`, so every pond that's played keeps these claims.
 pub type Pond { pub readonly start: Water, pub readonly way: List<Move> }
   claim not @start.is_still()
   claim outcome(@start, @way) is some(end) and end.is_still()
+  // The way has only as many touches as any way must, so par can't be beaten.
+  claim touch_count(@way) == touches_needed(@start)
 
 // The water after these moves, or none if one of them touches something other than water.
 pub fn outcome(start: Water, moves: [Move]) -> Water? {
@@ -18,9 +21,19 @@ pub fn outcome(start: Water, moves: [Move]) -> Water? {
   water
 }
 
-// Builds the pond that these moves calm, by undoing them from still water, and then plays them
-// forward to be sure. It's none if they touch dry ground, or leave nothing to calm.
+// Builds the pond that these moves calm, and then plays them forward to be sure. It's none if they
+// touch dry ground, leave nothing to calm, or have more touches than are known to be needed.
 pub fn Pond.build(basin: Basin, moves: [Move]) -> Pond? {
+  (start, way) = try draft(basin, moves)
+  end = try outcome(start, way)
+  if start.is_still() or not end.is_still() { return none }
+  if touch_count(way) != least_touches(start) { return none }
+  Pond { start, way }
+}
+
+// Finds a pond's start by undoing the moves from still water, and its way by playing them from
+// there.
+fn draft(basin: Basin, moves: [Move]) -> (Water, List<Move>)? {
   var start = Water.still(basin)
   for move in reverse moves {
     if not start.allows(move) { return none }
@@ -31,9 +44,7 @@ pub fn Pond.build(basin: Basin, moves: [Move]) -> Pond? {
   }
 
   way = moves + waits_to_drain(try outcome(start, moves))
-  end = try outcome(start, way)
-  if start.is_still() or not end.is_still() { return none }
-  Pond { start, way }
+  (start, way)
 }
 
 // The last touches may leave ripples on their way to the reeds. The longest such trip is across the
@@ -49,5 +60,5 @@ fn waits_to_drain(take water: Water) -> List<Move> {
   waits
 }
 
-// The number of touches to aim for.
+// The fewest touches that will still the pond.
 pub fn Pond.par(self) -> Int { touch_count(@way) }

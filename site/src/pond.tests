@@ -20,14 +20,31 @@ test "there's no pond without ripples, or with a touch on dry ground" {
   expect Pond.build(mixed_basin(), [crest(1, 1), crest(2, 1)]) is none
 }
 
-test "any touches make a pond that they calm, unless they would cancel each other" (
+test "there's no pond whose par could be beaten" {
+  // The ring closes again after three beats, when the second touch undoes the first.
+  basin = basin_of(". . .\n. . .\n. . .")
+  wasteful = [crest(1, 1), :wait, :wait, trough(1, 1), crest(0, 0)]
+  expect draft(basin, wasteful) is some((start, way)) and played(start, way).is_still()
+  expect Pond.build(basin, wasteful) is none
+  expect Pond.build(basin, [:wait, :wait, :wait, :wait, crest(0, 0)])?.par() == 1
+}
+
+test "any touches calm their draft, which is a pond unless some of them may be needless" (
   whims: List<Whim>,
 ) {
   moves = allowed_moves(whims)
-  if Pond.build(mixed_basin(), moves) is some(pond) {
-    expect pond.way[..moves.size] == moves and pond.par() == touch_count(moves)
-    expect played(pond.start, pond.way).ripples.size == 0
-  } else {
+  (start, way) = draft(mixed_basin(), moves) else panic("these moves only touch water")
+  built = Pond.build(mixed_basin(), moves)
+  if start.is_still() {
+    expect built is none
     expect played(Water.still(mixed_basin()), moves + List.filled(8, Move.wait)).is_still()
+    return
+  }
+
+  expect way[..moves.size] == moves and touch_count(way) == touch_count(moves)
+  expect played(start, way).ripples.size == 0
+  expect (built is none) == (least_touches(start) < touch_count(moves))
+  if built is some(pond) {
+    expect pond.start == start and pond.way == way and pond.par() == touch_count(moves)
   }
 }

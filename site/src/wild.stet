@@ -3,7 +3,7 @@
 // breaks those, and only the draws that `random` promises to keep between releases are used.
 import random { Rng }
 import ./basin { Basin, Course, Direction, Square }
-import ./lanes { is_lasting, least_touches }
+import ./lanes { is_lasting }
 import ./pond { Pond }
 import ./water { Move, Touch, Water, Wave }
 
@@ -16,16 +16,14 @@ pub table Depth | label: Str   | recipe: Recipe {
   bottomless    | "Bottomless" | Recipe { size: 7, stones: 4, reeds: 2, touches: 6, tangles: 3 }
 }
 
-// Ponds are drawn at random until one has the right tangles, and a par that can't be beaten.
+// Ponds are drawn at random until one can be built, and has the right tangles.
 pub fn grow(recipe: Recipe, seed: Int) -> Pond {
   var rng = random.new(seed)
   loop {
     basin = random_basin(recipe, edit rng)
     if not has_room_everywhere(basin) { continue }
     pond = Pond.build(basin, random_moves(basin, recipe, edit rng)) else continue
-    if least_touches(pond.start) == pond.par() and tangle_count(pond) == recipe.tangles {
-      return pond
-    }
+    if tangle_count(pond) == recipe.tangles { return pond }
   }
 }
 

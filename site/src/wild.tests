@@ -1,4 +1,5 @@
 import ./helpers { basin_of, crest, played, trough }
+import ./lanes { least_touches }
 
 test "every seed grows a pond that follows its recipe and can be calmed" (depth: Depth, seed: u32) {
   pond = grow(depth.recipe, seed)
