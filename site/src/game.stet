@@ -1,5 +1,5 @@
 // One attempt at a pond, which remembers each beat so that it can be taken back.
-import ./lanes { no_way_has_fewer_touches }
+import ./lanes { no_way_has_fewer_touches, touches_needed, waiting_is_enough }
 import ./pond { Pond }
 import ./water { Move, Water, is_history, touch_count }
 
@@ -67,4 +67,24 @@ pub proof fn par_is_never_beaten(game: Game) {
   claim game.touches() >= game.pond.par()
 
   no_way_has_fewer_touches(game.waters, game.moves)
+}
+
+// "You need only wait" is true whenever the bound is 0, and at no other time. A player who waits
+// from then on wins before a ripple could cross the pond and come back.
+pub proof fn waiting_wins_when_no_touch_is_needed(game: Game, beat: Int) {
+  require 0 <= beat <= game.beat() and every move in game.moves[beat..] { move == :wait }
+
+  spec water = game.water_at(beat)
+  claim if game.is_won() { touches_needed(water) == 0 }
+  claim if touches_needed(water) == 0 and game.beat() - beat >= 2 * water.basin.size {
+    game.is_won()
+  }
+
+  if game.is_won() {
+    no_way_has_fewer_touches(game.waters[beat..], game.moves[beat..])
+  }
+
+  if touches_needed(water) == 0 and game.beat() - beat >= 2 * water.basin.size {
+    waiting_is_enough(game.waters[beat..], game.moves[beat..])
+  }
 }

@@ -12,6 +12,7 @@ import ./water { Move, Water, added_by, is_history, leads_to, touch_count }
 
 part proofs/counting
 part proofs/bound
+part proofs/waiting
 
 // A lane is named by the course that runs into its west or north end.
 fn lane_of(basin: Basin, course: Course) -> Course {
@@ -117,4 +118,26 @@ pub proof fn no_way_has_fewer_touches(waters: [Water], moves: [Move]) {
 
   for_one_axis(waters, moves, true)
   for_one_axis(waters, moves, false)
+}
+
+// The bound is 0 just when every ripple has reeds at an end of its lane.
+pub proof fn only_lasting_ripples_need_touches(water: Water) {
+  claim (touches_needed(water) == 0)
+    == every course, _ in water.ripples { not lasts(water.basin, course) }
+
+  prove every ripple in water.ripples.entry_list() {
+    if lasts(water.basin, ripple.key) { touches_needed(water) > 0 }
+  } by {
+    a_lasting_ripple_needs_a_touch(water, ripple)
+  }
+}
+
+// Then waiting stills the water, in no longer than it takes to cross the pond and come back.
+pub proof fn waiting_is_enough(waters: [Water], moves: [Move]) {
+  require is_history(waters, moves) and every move in moves { move == :wait }
+  require touches_needed(waters[0]) == 0 and moves.size >= 2 * waters[0].basin.size
+  claim waters[moves.size].is_still()
+
+  only_lasting_ripples_need_touches(waters[0])
+  waits_drain(waters, moves, 2 * waters[0].basin.size)
 }
