@@ -1,8 +1,11 @@
+import time { Date }
 import ./basin { Square }
 import ./garden { lessons }
 import ./helpers { crest, trough }
-import ./place { LessonNumber }
+import ./place { LessonNumber, Place }
+import ./pond { Pond }
 import ./water { Move }
+import ./wild { Depth }
 
 fn game_after(number: Int, moves: [Move]) -> Game {
   var game = Game(lessons[number - 1].pond)
@@ -44,18 +47,14 @@ fn follow_hint(edit game: Game) {
   }
 }
 
-// A player waits, touches a ripple, or follows a hint.
-type Step = wait | cancel(ripple: u8) | follow_hint
+// A player waits, touches a ripple, touches anywhere, or follows a hint.
+type Step = wait | cancel(ripple: u8) | splash(place: u8, wave: Wave) | follow_hint
 
-test "whatever has been played, following the hints stills the pond in par" (
-  number: LessonNumber,
-  steps: List<Step>,
-) {
-  set_time_limit(120s)
-  var game = game_after(number, [])
+fn take_steps(edit game: Game, steps: [Step]) {
   for step in steps {
     if game.is_won() { return }
     courses = game.water().ripples.keys()
+    squares = game.water().basin.squares_of(:water)
     match step {
       :wait => expect game.play(:wait)
       :follow_hint => follow_hint(edit game)
@@ -64,8 +63,16 @@ test "whatever has been played, following the hints stills the pond in par" (
         wave = Wave.canceling(game.water().height(course))
         expect game.play(:touch(Touch { square: course.square, wave }))
       }
+      :splash(place, wave) =>
+        expect game.play(:touch(Touch { square: squares[Int(place) % squares.size], wave }))
     }
   }
+}
+
+fn expect_hints_to_finish(pond: Pond, steps: [Step]) {
+  var game = Game(pond)
+  take_steps(edit game, steps)
+  if game.is_won() { return }
 
   // Once waiting is enough, the hints let a player finish, even over par.
   is_all_but_won = least_touches(game.water()) == 0
@@ -74,4 +81,53 @@ test "whatever has been played, following the hints stills the pond in par" (
   }
 
   expect game.is_won() and (is_all_but_won or game.touches() == game.pond.par())
+}
+
+test "whatever has been played, following the hints stills the pond in par" (
+  number: LessonNumber,
+  steps: List<Step>,
+) {
+  set_time_limit(120s)
+  expect_hints_to_finish(lessons[number - 1].pond, steps)
+}
+
+test "whatever has been played, following the hints stills a wild pond in par" (
+  depth: Depth,
+  seed: u32,
+  steps: List<Step>,
+) {
+  set_time_limit(120s)
+  expect_hints_to_finish(Place.wild(depth, seed).pond(), steps)
+}
+
+test "whatever has been played, following the hints stills a nightly pond in par" (
+  date: Date,
+  steps: List<Step>,
+) {
+  set_time_limit(120s)
+  expect_hints_to_finish(Place.night(date).pond(), steps)
+}
+
+// Random steps seldom stay near par, where the search has the most to do. This player follows some
+// hints, lets the next ring slip by, and then asks afresh before every single move.
+test "a player who misses a ring and then asks at every beat still finishes in par" (
+  depth: Depth,
+  seed: u32,
+  good_touches: u8,
+  missed_beats: u8,
+) {
+  set_time_limit(120s)
+  var game = Game(Place.wild(depth, seed).pond())
+  for _ in 0..Int(good_touches) % game.pond.par() { follow_hint(edit game) }
+  for _ in 0..missed_beats % 16 { expect game.play(:wait) }
+  for _ in 0..100 {
+    if game.is_won() { break }
+    if hint_for(game) is :touch_at(_, beat) and beat > game.beat() {
+      expect game.play(:wait)
+    } else {
+      follow_hint(edit game)
+    }
+  }
+
+  expect game.is_won() and game.touches() == game.pond.par()
 }
