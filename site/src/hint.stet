@@ -1,6 +1,6 @@
 // Finds the next step toward stilling a pond in par, from wherever the player has got to.
 import ./game { Game }
-import ./lanes { least_touches }
+import ./lanes { least_touches, touches_needed }
 import ./water { Touch, Water, Wave, touch_count }
 
 // A hint never asks for a longer wait than this, and a search tries only so many touches, so that
@@ -11,6 +11,10 @@ const most_tries = 800
 pub type Hint = touch_at(touch: Touch, beat: Int) | only_wait | go_back(beat: Int)
 
 pub fn hint_for(game: Game) -> Hint {
+  claim (result == :only_wait) == (touches_needed(game.water()) == 0)
+  claim if result is :touch_at(_, beat) { beat >= game.beat() }
+  claim if result is :go_back(beat) { 0 <= beat <= game.beat() }
+
   if least_touches(game.water()) == 0 { return :only_wait }
   if next_touch(game, game.beat()) is some(hint) { return hint }
 
@@ -45,6 +49,8 @@ fn next_touch(game: Game, beat: Int) -> Hint? {
 }
 
 fn search(take water: Water, from: Int, touches_left: Int, edit tries: Int) -> Hint? {
+  claim if result is some(hint) { hint is :touch_at(_, beat) and beat >= from }
+
   if least_touches(water) > touches_left { return none }
   for beat in from..=from + longest_wait {
     for touch in promising_touches(water) {

@@ -25,6 +25,9 @@ pub fn Place.parse(key: Str) -> Place? {
   :wild(try Depth.from_name(depth), try u32.of(try seed.to_int()))
 }
 
+// So no two places share an address or a score.
+pub proof fn a_key_leads_back_to_its_place(place: Place) { claim Place.parse(place.key()) == place }
+
 pub fn garden_places() -> List<Place> {
   List.filled_by(lessons.size, index => Place.garden(index + 1))
 }

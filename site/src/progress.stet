@@ -21,6 +21,9 @@ pub fn Progress.record(edit self, key: Str, game: Game) {
     @best(other) is some(now) and now <= touches and (other == key or now == touches)
   }
 
+  // Nor does it give a score to a pond that wasn't played.
+  claim every other, _ in @fewest_touches { other == key or old @fewest_touches.has(other) }
+
   if not game.is_won() { return }
   @fewest_touches[key] = min(game.touches(), @best(key) else game.touches())
 }
@@ -34,6 +37,9 @@ pub fn Progress.first_unfinished(self) -> Place? {
 pub type Phase = dark | half | full
 
 pub fn phase_for(touches: Int?, par: Int) -> Phase {
+  claim (result == :dark) == (touches is none)
+  claim if touches is some(count) { (result == :full) == (count <= par) }
+
   count = touches else return :dark
   if count <= par { :full } else { :half }
 }

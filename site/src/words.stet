@@ -1,9 +1,9 @@
 // Puts the pond into words.
 import ./basin { Course, Direction, Square }
-import ./game { Game }
+import ./game { Game, par_is_never_beaten }
 import ./garden { lessons }
 import ./hint { Hint }
-import ./lanes { least_touches }
+import ./lanes { least_touches, touches_needed }
 import ./place { Place }
 import ./water { Water }
 
@@ -85,6 +85,11 @@ fn suggestion(hint: Hint, now: Int) -> Text {
 fn beats(count: Int) -> Text { count.with_noun("beat", "beats") }
 
 fn verdict(game: Game) -> Text {
+  proved require game.is_won()
+  claim result.ends_with("It can’t be done in fewer.")
+    == (game.touches() == touches_needed(game.pond.start))
+
+  proof par_is_never_beaten(game)
   par = game.pond.par()
   comparison = if game.touches() <= par {
     "It can’t be done in fewer."

@@ -43,11 +43,16 @@ pub fn Motion.cut(edit self) {
 
 // Catches up at once, for those who've asked for less motion.
 pub fn Motion.settle(edit self, unrest: F64) {
+  claim if unrest >= 0.0 { @unrest == unrest }
+
   @cut()
   @unrest = unrest
 }
 
 pub fn Motion.advance(edit self, seconds: F64, unrest: F64) {
+  // While there's a ripple, no frame shows the moon any calmer than a single ripple leaves it.
+  claim if unrest > 0.0 { @unrest >= least_unrest }
+
   @time += seconds
   for edit splash in @splashes { splash.age += seconds / splash_seconds }
   @splashes.retain(splash => splash.age < 1.0)

@@ -17,6 +17,7 @@ const shard_width = 1.15
 // with. Careless touches can push it a little higher.
 pub fn unrest_of(water: Water, start: Water) -> F64 {
   claim (result == 0.0) == water.is_still()
+  claim water.is_still() or least_unrest <= result <= 1.2
 
   if water.is_still() { return 0.0 }
   percent = (100 * trouble_in(water) / max(trouble_in(start), 1)).clamp(0, 125)
