@@ -70,7 +70,7 @@ pub proof fn par_is_never_beaten(game: Game) {
 }
 
 // "You need only wait" is true whenever the bound is 0, and at no other time. A player who waits
-// from then on wins before a ripple could cross the pond and come back.
+// from then on wins within twice as many beats as the pond is wide.
 pub proof fn waiting_wins_when_no_touch_is_needed(game: Game, beat: Int) {
   require 0 <= beat <= game.beat() and every move in game.moves[beat..] { move == :wait }
 

@@ -32,7 +32,6 @@ pub fn far_end(basin: Basin, course: Course) -> Square {
 
   var square = course.square
   while basin.is_water(square.neighbor(course.direction)) {
-    invariant basin.is_water(square)
     invariant end_of(basin, square, course.direction)
       == end_of(basin, course.square, course.direction)
 
@@ -116,8 +115,8 @@ pub proof fn no_way_has_fewer_touches(waters: [Water], moves: [Move]) {
   require is_history(waters, moves) and waters[moves.size].is_still()
   claim touch_count(moves) >= touches_needed(waters[0])
 
-  for_one_axis(waters, moves, true)
-  for_one_axis(waters, moves, false)
+  for_one_axis(waters, moves, true)   // The rows.
+  for_one_axis(waters, moves, false)  // The columns.
 }
 
 // The bound is 0 just when every ripple has reeds at an end of its lane.

@@ -13,6 +13,7 @@ spec fn never_meet(basin: Basin, a: Course, b: Course) -> Bool {
     and (lane_for(basin, a) != lane_for(basin, b) or team_for(a) == team_for(b))
 }
 
+// Loners are lasting ripples of which no two ever meet.
 spec fn are_loners(basin: Basin, courses: [Course]) -> Bool {
   (every course in courses { basin.is_water(course.square) and lasts(basin, course) })
     and every j in 0..courses.size {
@@ -67,12 +68,6 @@ proof fn a_move_lowers_one_loner(water: Water, move: Move, next: Water, courses:
   claim total_height(next, courses.map(course => moved(water.basin, course)))
     >= total_height(water, courses) - (if move is :touch(_) { 1 } else { 0 })
 
-  prove every course in courses {
-    next.height(moved(water.basin, course)) == water.height(course) + added_by(move, course.square)
-  } by {
-    a_beat_keeps_the_lane(water.basin, course)
-  }
-
   heights_change_where_touched(water, move, next, courses)
   if move is :touch(touch) { a_square_has_one_loner(water.basin, courses, touch.square) }
 }
@@ -91,6 +86,7 @@ proof fn heights_change_where_touched(water: Water, move: Move, next: Water, cou
       })
 }
 
+// This follows the loners through the game, one move at a time.
 proof fn loners_need_touches(waters: [Water], moves: [Move], courses: [Course]) {
   require is_history(waters, moves) and waters[moves.size].is_still()
   require are_loners(waters[0].basin, courses)

@@ -74,6 +74,7 @@ spec fn counted_height(water: Water, across: Bool) -> Int {
   water.ripples.entry_list().sum(ripple => counted_share(water, ripple, across))
 }
 
+// The bound counts the lasting ripples on the larger team of each lane, along rows or columns.
 pub spec fn touches_needed(water: Water) -> Int {
   max(counted_height(water, true), counted_height(water, false))
 }
@@ -92,6 +93,7 @@ spec fn needed_by(lanes: [Lane], across: Bool) -> Int {
   lanes.sum(lane => lane_needs(lane, across))
 }
 
+// What one ripple adds to what one lane needs.
 spec fn cell(water: Water, lane: Lane, ripple: Ripple, across: Bool) -> Int {
   if is_across(lane.key) == across {
     share_of(water.basin, ripple, lane.key, larger_team(water, lane.key))
@@ -100,6 +102,7 @@ spec fn cell(water: Water, lane: Lane, ripple: Ripple, across: Bool) -> Int {
   }
 }
 
+// The code adds up those cells lane by lane, and the bound adds them up ripple by ripple.
 proof fn lanes_add_up(water: Water, teams: Map<Course, [Int; 2]>, across: Bool) {
   require every lane: Course {
     tally(teams, lane) == (team_size(water, lane, 0), team_size(water, lane, 1))
@@ -113,11 +116,6 @@ proof fn lanes_add_up(water: Water, teams: Map<Course, [Int; 2]>, across: Bool) 
 
   spec lanes = teams.entry_list()
   spec ripples = water.ripples.entry_list()
-  prove every lane in lanes {
-    lane_needs(lane, across) == ripples.sum(ripple => cell(water, lane, ripple, across))
-  } by {
-    lane_has_its_larger_team(water, lane, across)
-  }
 
   prove every ripple in ripples {
     counted_share(water, ripple, across) == lanes.sum(lane => cell(water, lane, ripple, across))
@@ -132,13 +130,6 @@ proof fn lanes_add_up(water: Water, teams: Map<Course, [Int; 2]>, across: Bool) 
     lane => lane_needs(lane, across),
     ripple => counted_share(water, ripple, across),
   )
-}
-
-proof fn lane_has_its_larger_team(water: Water, lane: Lane, across: Bool) {
-  require lane.value[0] == team_size(water, lane.key, 0)
-    and lane.value[1] == team_size(water, lane.key, 1)
-  claim lane_needs(lane, across)
-    == water.ripples.entry_list().sum(ripple => cell(water, lane, ripple, across))
 }
 
 proof fn ripple_is_in_one_lane(water: Water, lanes: [Lane], ripple: Ripple, across: Bool) {
