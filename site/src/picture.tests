@@ -105,3 +105,16 @@ test "a ripple of height 2 has a badge at its tip" {
   wait(400ms)
   expect is_gold(color_at(tab, 5.0, 3.84, 2.5)) and not is_gold(color_at(tab, 5.0, 3.955, 2.5))
 }
+
+test "a stone under the mouse isn't tinted, and the picture goes on" {
+  tab = open_pond("/?pond=4")
+  wait(400ms)
+  stone = color_at(tab, 6.0, 4.5, 1.5)
+  water = color_at(tab, 6.0, 0.7, 4.7)
+  tab.hover(square(4, 1))
+  wait(400ms)
+  expect color_at(tab, 6.0, 4.5, 1.5) == stone
+  tab.hover(square(0, 4))
+  wait(400ms)
+  expect color_at(tab, 6.0, 0.7, 4.7).b > water.b + 15
+}

@@ -16,7 +16,8 @@ test "each night has a pond of its own" {
   expect ponds.size == 4 and ponds.all(pond => ponds.count(other => other == pond) == 1)
 }
 
-test "the garden leads to the wild, which keeps its depth" {
+test "the garden and the night lead to the wild, which keeps its depth" {
+  expect Place.parse("2027-01-08")?.next(5) == Place.wild(:deep, 5)
   expect Place.garden(14).next(5) == :garden(15)
   expect Place.garden(15).next(5) == :wild(:deep, 5)
   expect Place.wild(:shallow, 1).next(5) == :wild(:shallow, 5)

@@ -84,3 +84,15 @@ test "a shared night is the same pond in any time zone" {
   expect heading(tab) == ["2027-01-08", "Nightly Pond"] and score(tab) == "12 0 4 0"
   expect label_of(tab, 6, 5) == "row 6, column 7: trough going right, trough going left"
 }
+
+test "each new wild pond has an address of its own" {
+  tab = open_pond("/")
+  var addresses = Set<Text>()
+  for _ in 0..3 {
+    tab.click("Ponds")
+    tab.click("A new deep pond")
+    addresses.add(tab.address())
+  }
+
+  expect addresses.size == 3
+}
