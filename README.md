@@ -34,29 +34,52 @@ they're shown, and then a beat passes. A bounce takes one beat and keeps a rippl
 bounces ripples as a stone does. Touching anything but water does nothing, and so does the second half
 of a double click. Undo and hints cost nothing.
 
+An address always means the same pond, since people share addresses and scores are saved under them.
+So a different generator, or a changed garden pond, needs new addresses. The nightly pond follows the
+player's own date, and a game in progress carries on past midnight.
+
 **Proved,** for every pond and every move:
 
 - A touch adds 1 or -1 to the four directions of its square, and changes nothing else. Ripples that
   share a square and a direction are one ripple, with a whole-number height, which is gone at 0.
-- In a beat, every ripple arrives with its height unchanged, whatever it passes, unless it runs into
-  reeds. It keeps its direction just when there's water ahead. No ripple appears from nowhere, or
-  leaves the water.
+- In a beat, a ripple with water ahead moves exactly one square that way. One that meets a stone or the
+  bank stays on its square, going the opposite way, and one that meets reeds is gone. Its height is
+  unchanged, whatever it passes. No ripple appears from nowhere, or leaves the water.
 - A game's water is always what its moves have made of the pond, so nothing else advances time. Going
   back restores the earlier water exactly.
 - A game is won exactly when no ripple is left. The unrest that the moon's shape is worked out from is
-  0 just then.
-- Recording a game keeps the lower score, ignores a game that isn't won, and spoils no other pond's.
+  0 just then, and otherwise at least a quarter, which no frame of its motion goes below.
+- No game is won in fewer touches than par, however long the player waits. The verdict ends "It can't
+  be done in fewer" just when the game took par. lanes.stet explains the lower bound behind this.
+- A hint says only to wait just when waiting would win. Waiting then wins within twice as many beats
+  as the pond is wide. No hint asks for a touch in the past, or goes back to a beat that hasn't been.
+- No two places have the same key, which is what goes in an address and names a score, and a key
+  always reads back as its place.
+- Recording a game keeps the lower score, ignores a game that isn't won, and neither changes nor adds
+  a score for any other key.
 
-**Checked each time that a pond is built:** it starts with ripples, and playing its own touches stills
-it. It's proved that no pond can be built without passing that check. The garden's ponds are built by
-the compiler.
+The proofs are about the rules' functions, and stop short of the page that calls them and draws their
+answers. They cover calls that return, so they don't rule out a panic or a search that never ends.
+
+**Checked each time that a pond is built:** it starts with ripples, playing its own touches stills it,
+and their number equals the lower bound. It's proved that no pond can be built without passing those
+checks, but the loop that plays the touches is only tested. The garden's ponds are built by the
+compiler.
 
 **Only tested:**
 
+- That an address keeps its pond. The ground, ripples and par of every garden pond, 124 wild ones and
+  85 nightly ones are pinned in place.tests. Two are also played in the browser, which checks the text
+  that their scores are saved as.
+- That the nightly pond follows the player's date, either side of UTC and across midnight.
+- That every seed grows a pond, with the par that its depth promises.
+- That following the hints stills a garden, wild or nightly pond in par, after any play. The exception
+  is a player who's over par and need only wait, whom the hints let finish.
+- That the line of advice says "You need only wait" at the right times. It uses the proved bound.
 - That the moon is painted in pieces while there's a ripple, and as one disc soon after the last.
-- That par can't be beaten. Each pond's par equals a lower bound, which lanes.stet explains.
-- That every seed grows a pond, and that following the hints stills a garden pond in par.
-- The page itself: its controls, figures, words, drawing, layout, addresses and saving.
+- That a drawing of a pond is read into the right squares, and which way each direction points.
+- The page itself: its controls, figures, words, drawing and layout, and that it opens the pond in its
+  address and saves the score under that key.
 
 The sounds are played during the tests, but nothing checks how they sound.
 
@@ -68,6 +91,7 @@ Everything is in site/src.
 |-|-|
 | basin, water, pond, game, progress | The rules, with their claims |
 | garden, wild, place, lanes, hint | The ponds, their par, and the search behind the hints |
+| proofs/ | Why the lower bound in lanes is true, and when waiting is enough |
 | shapes/ | The geometry of the moon, the ripples and the shore, and their motion |
 | paint/ | The painting on the canvas |
 | play, aim, keys, chimes | The page's state, its keys and its sound |
