@@ -1,0 +1,100 @@
+"""Opens the built site in Chromium, for the few things that a page test can't do to it."""
+
+import contextlib
+import http.server
+import json
+import os
+import shutil
+import subprocess
+import sys
+import tempfile
+import threading
+import time
+
+
+def skip(reason):
+    with open(os.environ["SKIP_FILE"], "w") as file:
+        file.write(reason)
+    sys.exit(0)
+
+
+def becomes_true(condition, seconds=20):
+    deadline = time.monotonic() + seconds
+    while not condition():
+        if time.monotonic() > deadline:
+            return False
+        time.sleep(0.1)
+    return True
+
+
+class Site(http.server.SimpleHTTPRequestHandler):
+    def __init__(self, *arguments):
+        super().__init__(*arguments, directory=os.environ["SITE"])
+
+    def log_message(self, *_):
+        pass
+
+
+class Tab:
+    """Speaks the DevTools protocol, in which each message is JSON that ends with a zero byte."""
+
+    def __init__(self, chromium):
+        self.chromium = chromium
+        self.last_id = 0
+        target = self.tell_browser("Target.createTarget", url="about:blank")
+        self.session = self.tell_browser("Target.attachToTarget", **target, flatten=True)
+
+    def request(self, method, params, session):
+        self.last_id += 1
+        message = {"id": self.last_id, "method": method, "params": params, **session}
+        self.chromium.stdin.write(json.dumps(message).encode() + b"\0")
+        self.chromium.stdin.flush()
+        while (reply := self.receive()).get("id") != self.last_id:
+            pass
+        assert "error" not in reply, f"{method} failed: {reply['error']}"
+        return reply["result"]
+
+    def receive(self):
+        message = bytearray()
+        while (byte := self.chromium.stdout.read(1)) != b"\0":
+            assert byte, "Chromium has stopped"
+            message += byte
+        return json.loads(message)
+
+    def tell_browser(self, method, **params):
+        return self.request(method, params, {})
+
+    def tell(self, method, **params):
+        return self.request(method, params, self.session)
+
+    def evaluate(self, code):
+        reply = self.tell("Runtime.evaluate", expression=code, returnByValue=True, awaitPromise=True)
+        assert "exceptionDetails" not in reply, reply["exceptionDetails"]
+        return reply["result"].get("value")
+
+
+@contextlib.contextmanager
+def open_pond(key, flags=()):
+    """Gives a tab in a browser of its own, once the pond has been painted."""
+    program = os.environ.get("CHROME_PATH") or shutil.which("chromium") or skip("no Chromium")
+    server = http.server.ThreadingHTTPServer(("127.0.0.1", 0), Site)
+    threading.Thread(target=server.serve_forever, daemon=True).start()
+    with tempfile.TemporaryDirectory(ignore_cleanup_errors=True) as profile:
+        # The protocol's pipes are files 3 and 4, and Chromium stops when they're closed. It's shown
+        # only this site, and its sandbox won't start in a container.
+        chromium = subprocess.Popen(
+            ["sh", "-c", 'exec "$@" 3<&0 4>&1 >/dev/null 2>&1', "sh", program, "--headless"]
+            + ["--remote-debugging-pipe", "--no-sandbox", f"--user-data-dir={profile}", *flags],
+            stdin=subprocess.PIPE,
+            stdout=subprocess.PIPE,
+        )
+        try:
+            tab = Tab(chromium)
+            tab.tell("Page.navigate", url=f"http://127.0.0.1:{server.server_port}/?pond={key}")
+            is_painted = "!!document.querySelector('canvas[width]')"
+            assert becomes_true(lambda: tab.evaluate(is_painted)), "the pond was never painted"
+            yield tab
+        finally:
+            chromium.stdin.close()
+            chromium.wait()
+            server.shutdown()
