@@ -1,18 +1,26 @@
 #!/usr/bin/env python3
 """A browser wipes every canvas when its graphics restart, as they may after a device has slept."""
 
+import time
+
 from support.chromium import becomes_true, open_pond, skip
 
 # These keep the canvases on a GPU, as most devices do, even on a machine that has none.
 WITH_GPU = ["--enable-gpu", "--use-angle=swiftshader", "--ignore-gpu-blocklist"]
 
 
-def reset_graphics(tab):
+def reset_graphics(tab, is_hidden=False):
     tab.evaluate(
         """window.isRestored = false
         document.querySelector('canvas').oncontextrestored = () => isRestored = true"""
     )
+    if is_hidden:
+        tab.tell_browser("Target.createTarget", url="about:blank")
+        assert becomes_true(lambda: tab.evaluate("document.hidden")), "the tab wasn't hidden"
     tab.tell_browser("Browser.crashGpuProcess")
+    if is_hidden:
+        time.sleep(2)
+        tab.tell("Page.bringToFront")
     if not becomes_true(lambda: tab.evaluate("isRestored")):
         skip("this Chromium's canvases outlast its graphics")
 
@@ -31,6 +39,45 @@ def color_of_stone(tab):
         }"""
     )
 
+
+def hold_still(tab):
+    motion = {"name": "prefers-reduced-motion", "value": "reduce"}
+    tab.tell("Emulation.setEmulatedMedia", features=[motion])
+    for _ in range(10):
+        tab.evaluate("new Promise(requestAnimationFrame)")
+
+
+def resize(tab, width, height):
+    def canvas_width():
+        return tab.evaluate("document.querySelector('canvas').width")
+
+    before = canvas_width()
+    size = {"width": width, "height": height, "deviceScaleFactor": 1, "mobile": False}
+    tab.tell("Emulation.setDeviceMetricsOverride", **size)
+    assert becomes_true(lambda: canvas_width() != before), "the canvas kept its size"
+
+
+def picture(tab):
+    return tab.evaluate("document.querySelector('canvas').toDataURL()")
+
+
+def expect_whole_picture(is_moving, is_hidden):
+    """After a reset, the canvas shows just what it does when it's painted from nothing."""
+    with open_pond("14", WITH_GPU) as tab:
+        resize(tab, 900, 300)
+        if not is_moving:
+            hold_still(tab)
+        reset_graphics(tab, is_hidden)
+        hold_still(tab)
+        after_reset = picture(tab)
+        resize(tab, 900, 350)
+        resize(tab, 900, 300)
+        assert picture(tab) == after_reset, f"the picture is wrong, with {is_moving=} {is_hidden=}"
+
+
+for is_moving in [False, True]:
+    for is_hidden in [False, True]:
+        expect_whole_picture(is_moving, is_hidden)
 
 with open_pond("4", WITH_GPU) as tab:
     stone = color_of_stone(tab)
