@@ -1,12 +1,16 @@
 #!/usr/bin/env python3
 """A browser wipes every canvas when its graphics restart, as they may after a device has slept."""
 
+import base64
 import time
 
 from support.chromium import becomes_true, open_pond, skip
 
 # These keep the canvases on a GPU, as most devices do, even on a machine that has none.
 WITH_GPU = ["--enable-gpu", "--use-angle=swiftshader", "--ignore-gpu-blocklist"]
+
+# Chromium's first painting on a restored canvas can be 3 in 255 away from the same calls made again.
+ROUNDING = 4
 
 
 def reset_graphics(tab, is_hidden=False):
@@ -57,8 +61,22 @@ def resize(tab, width, height):
     assert becomes_true(lambda: canvas_width() != before), "the canvas kept its size"
 
 
-def picture(tab):
-    return tab.evaluate("document.querySelector('canvas').toDataURL()")
+def pixels(tab):
+    """The canvas's red, green, blue and opacity, a byte for each."""
+    encoded = tab.evaluate(
+        """{
+          const canvas = document.querySelector('canvas'), { width, height } = canvas
+          const pen = new OffscreenCanvas(width, height).getContext('2d')
+          pen.drawImage(canvas, 0, 0)
+          const bytes = pen.getImageData(0, 0, width, height).data
+          btoa(Array.from(bytes, byte => String.fromCharCode(byte)).join(''))
+        }"""
+    )
+    return base64.b64decode(encoded)
+
+
+def difference(first, second):
+    return max(abs(a - b) for a, b in zip(first, second, strict=True))
 
 
 def expect_whole_picture(is_moving, is_hidden):
@@ -69,10 +87,11 @@ def expect_whole_picture(is_moving, is_hidden):
             hold_still(tab)
         reset_graphics(tab, is_hidden)
         hold_still(tab)
-        after_reset = picture(tab)
+        after_reset = pixels(tab)
         resize(tab, 900, 350)
         resize(tab, 900, 300)
-        assert picture(tab) == after_reset, f"the picture is wrong, with {is_moving=} {is_hidden=}"
+        error = difference(after_reset, pixels(tab))
+        assert error <= ROUNDING, f"a color is out by {error}, with {is_moving=} {is_hidden=}"
 
 
 for is_moving in [False, True]:
@@ -82,4 +101,4 @@ for is_moving in [False, True]:
 with open_pond("4", WITH_GPU) as tab:
     stone = color_of_stone(tab)
     reset_graphics(tab)
-    assert becomes_true(lambda: color_of_stone(tab) == stone), "the stone is gone after a reset"
+    assert becomes_true(lambda: difference(color_of_stone(tab), stone) <= ROUNDING), "no stone"
