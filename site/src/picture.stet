@@ -11,6 +11,9 @@ const most_pixels = 1600
 // Most of a game is spent thinking, when half as many frames look the same and spare the battery.
 const idle_frame_ms = 28.0
 
+// A browser wipes a canvas when its graphics restart, as they may after the device has slept.
+var is_wiped = false
+
 pub view Picture() {
   <canvas
     role="img"
@@ -23,6 +26,7 @@ fn animate(canvas: HTMLCanvasElement) {
   backdrop = document.create_element("canvas")
   pen = canvas.get_context("2d") else return
   backdrop_pen = backdrop.get_context("2d") else return
+  for surface in [canvas, backdrop] { surface.on_contextrestored(_ => @is_wiped = true) }
   var painted: Scene? = none
   var last_frame: F64? = none
   loop {
@@ -38,7 +42,8 @@ fn animate(canvas: HTMLCanvasElement) {
 
     next = current_scene()
     pixels = (F64(canvas.client_width) * window.device_pixel_ratio).to_int_clamped(1, most_pixels)
-    if painted?.basin != next.basin or pixels != canvas.width {
+    if @is_wiped or painted?.basin != next.basin or pixels != canvas.width {
+      @is_wiped = false
       resize(canvas, pixels)
       resize(backdrop, pixels)
       scene.paint_backdrop(backdrop_pen, next.basin)
