@@ -11,6 +11,8 @@ import tempfile
 import threading
 import time
 
+FOLDER = "/games/moon/"
+
 
 def skip(reason):
     with open(os.environ["SKIP_FILE"], "w") as file:
@@ -28,8 +30,16 @@ def becomes_true(condition, seconds=20):
 
 
 class Site(http.server.SimpleHTTPRequestHandler):
+    """Serves the site from a folder, as a host of many games would."""
+
     def __init__(self, *arguments):
         super().__init__(*arguments, directory=os.environ["SITE"])
+
+    def do_GET(self):
+        if not self.path.startswith(FOLDER):
+            return self.send_error(404)
+        self.path = "/" + self.path.removeprefix(FOLDER)
+        super().do_GET()
 
     def log_message(self, *_):
         pass
@@ -90,7 +100,8 @@ def open_pond(key, flags=()):
         )
         try:
             tab = Tab(chromium)
-            tab.tell("Page.navigate", url=f"http://127.0.0.1:{server.server_port}/?pond={key}")
+            address = f"http://127.0.0.1:{server.server_port}{FOLDER}?pond={key}"
+            tab.tell("Page.navigate", url=address)
             is_painted = "!!document.querySelector('canvas[width]')"
             assert becomes_true(lambda: tab.evaluate(is_painted)), "the pond was never painted"
             yield tab
