@@ -6,7 +6,7 @@
   <meta name="theme-color" content="#060d14">
   <meta name="description" content="A quiet puzzle. Cancel the ripples on a garden pond until the moon's reflection is whole.">
   <title>Mend the Moon’s Reflection</title>
-  <link rel="icon" href="/moon.svg">
+  <link rel="icon" href="moon.svg">
   %SCRIPTS%
   %STYLES%
 </head>
