@@ -1,6 +1,6 @@
 import test_tabs { css }
 import ./helpers { crest, trough }
-import ./tab { advice, open_pond, perform, score, wait_beats }
+import ./tab { advice, hold, open_pond, perform, score, wait_beats }
 
 with test_tabs
 
@@ -40,6 +40,14 @@ test "a hint takes nothing back until it's asked to" {
   tab.click("Go back")
   expect score(tab) == "4 1 2 3"
   expect advice(tab) == "Now touch the firefly’s square (row 2, column 4) with a crest."
+}
+
+test "a double click on Hint, or holding H, asks once and takes nothing back" {
+  tab = open_pond("/?pond=3")
+  perform(tab, [:wait, :wait, trough(1, 3), trough(2, 2), :wait])
+  if each("mouse", "keyboard") == "mouse" { tab.double_click("Hint") } else { hold(tab, "h") }
+  expect score(tab) == "8 2 2 5"
+  expect advice(tab) == "The firefly sees no way to par from here, but it does from 2 beats ago."
 }
 
 test "a hint doesn't outlive the position that it was for" {

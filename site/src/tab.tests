@@ -25,6 +25,13 @@ pub fn wait_beats(tab: BrowserTab, count: Int) {
   for _ in 0..count { tab.click("Wait a beat") }
 }
 
+// Holds a key for long enough that it repeats once.
+pub fn hold(tab: BrowserTab, key: Str) {
+  tab.key_down(key)
+  tab.key_repeat(key)
+  tab.key_up(key)
+}
+
 pub fn heading(tab: BrowserTab) -> List<Text> { tab.texts(css(".heading > *")) }
 
 pub fn advice(tab: BrowserTab) -> Text { tab.texts(css(".advice")).join("") }
