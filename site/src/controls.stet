@@ -37,11 +37,12 @@ pub view Controls() {
         <Icon name={icons.rotate_ccw}/>
         "Start over"
       </button>
+      // The second half of a double click would go back before the player had seen the offer.
       <button
         class="ghost"
         class.urged={play.hint is some(:go_back(_))}
         disabled={play.game.is_won()}
-        on.click={play.ask_for_hint()}
+        on.click={if event.click_count <= 1 { play.ask_for_hint() }}
       >
         <Icon name={icons.sparkles}/>
         if play.hint is some(:go_back(_)) { "Go back" } else { "Hint" }

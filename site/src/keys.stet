@@ -4,13 +4,13 @@ import ./aim
 import ./basin { Direction }
 import ./play
 
-table Action | label: Str                   | keys: Str {
-  wait       | "Wait a beat"                | "space"
-  swap       | "Swap crest and trough"      | "x"
-  undo       | "Undo"                       | "z"
-  start_over | "Start over"                 | "r"
-  hint       | "Hint"                       | "h"
-  next       | "Next pond, once it’s still" | "n"
+table Action | label: Str                   | keys: Str | repeats_when_held: Bool {
+  wait       | "Wait a beat"                | "space"   | true
+  swap       | "Swap crest and trough"      | "x"       | false
+  undo       | "Undo"                       | "z"       | true
+  start_over | "Start over"                 | "r"       | false
+  hint       | "Hint"                       | "h"       | false
+  next       | "Next pond, once it’s still" | "n"       | false
 }
 
 pub const commands = Action.all.map(id => Command { id, label: id.label, keys: id.keys })
@@ -24,6 +24,7 @@ pub fn press(event: KeyEvent) {
   }
 
   chosen = @listener.press(event, commands) else return
+  if event.repeat and not chosen.repeats_when_held { return }
   match chosen {
     :wait => play.wait()
     :swap => play.choose(play.finger.opposite())

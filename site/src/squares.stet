@@ -24,8 +24,11 @@ pub view Squares() {
   </div>
 }
 
-// The second half of a double click is ignored, since it would waste a touch.
+// The second half of a double click is ignored, since it would waste a touch. So is a key's repeat.
 view Cell(square: Square) {
+  // A contextmenu event doesn't say whether it's one of those, but the press before it does.
+  var is_repeat = false
+
   fn touch(is_swapped: Bool) {
     play.touch(square, if is_swapped { play.finger.opposite() } else { play.finger })
   }
@@ -37,8 +40,13 @@ view Cell(square: Square) {
     class.open={play.can_touch(square)}
     aria-label={words.describe(play.game.water(), square)}
     on.click={if event.click_count <= 1 { touch(event.shift) }}
-    on.contextmenu.prevent={touch(true)}
-    on.keydown={if event.key == "Enter" and not event.repeat { touch(event.shift) }}
+    on.contextmenu.prevent={if not @is_repeat { touch(true) }}
+    on.pointerdown={@is_repeat = false}
+    on.mousedown={@is_repeat = event.click_count > 1}
+    on.keydown={
+      @is_repeat = event.repeat
+      if event.key == "Enter" and not event.repeat { touch(event.shift) }
+    }
     on.pointerenter={if not event.touch { aim.point_at(square) }}
     on.pointerleave={aim.leave(square)}
     on.focus={aim.focus_on(square)}
