@@ -1,5 +1,5 @@
 import test_tabs
-import ./tab { heading, label_of, open_pond, score, square }
+import ./tab { heading, label_of, open_pond, score, square, still_first_pond }
 
 with test_tabs
 
@@ -37,6 +37,14 @@ test "Space still waits after a button has been clicked, but presses one that wa
   tab.focus("Undo")
   tab.press("space")
   expect score(tab) == "4 0 1 1"
+}
+
+test "Space waits in a pond that was reached by pressing Enter on Next pond" {
+  tab = open_pond("/")
+  still_first_pond(tab)
+  tab.press_in("Next pond", "enter")
+  tab.press("space")
+  expect heading(tab) == ["Pond 2 of 15", "The Other Hand"] and score(tab) == "4 0 1 1"
 }
 
 test "the cursor stops at the edge, and stays on the grid of a smaller pond" {
