@@ -1,5 +1,7 @@
-import test_tabs
-import ./tab { heading, label_of, open_pond, score, square, still_first_pond }
+import test_tabs { BrowserTab, css }
+import ./helpers { trough }
+import ./tab { heading, label_of, open_pond, perform, score, square, still_first_pond }
+import ./water { Move }
 
 with test_tabs
 
@@ -45,6 +47,30 @@ test "Space waits in a pond that was reached by pressing Enter on Next pond" {
   tab.press_in("Next pond", "enter")
   tab.press("space")
   expect heading(tab) == ["Pond 2 of 15", "The Other Hand"] and score(tab) == "4 0 1 1"
+}
+
+// Pressing a button may remove it or disable it, and then the focus has to go somewhere else.
+test "after any button has been pressed, Space waits unless a button has the focus" {
+  set_time_limit(180s)
+  one_wait_from_winning: List<Move> = [:wait, :wait, :wait, trough(2, 2)]
+  moves = each<List<Move>>([:wait], one_wait_from_winning, one_wait_from_winning + [:wait])
+  tab = open_pond("/?pond=6")
+  perform(tab, moves)
+  for button in tab.texts(css(".controls button:enabled")) {
+    tab.visit("/?pond=6")
+    perform(tab, moves)
+    tab.press_in(button, "space")
+    if tab.is_visible("Next pond") { tab.press("z") }
+    if tab.count(css("button:enabled:focus")) == 1 { continue }
+
+    before = beat(tab)
+    tab.press("space")
+    expect (button, beat(tab)) == (button, before + 1)
+  }
+}
+
+fn beat(tab: BrowserTab) -> Int {
+  tab.texts(css(".score dd"))[3].to_int() else panic("the beat isn't a number")
 }
 
 test "the cursor stops at the edge, and stays on the grid of a smaller pond" {
