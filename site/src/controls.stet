@@ -18,9 +18,14 @@ pub view Score() {
   </dl>
 }
 
-// Space waits a beat, unless the keyboard has moved the focus to a button. So a click mustn't.
+// Space waits a beat, unless the keyboard has moved the focus to a button. So a click mustn't. When
+// a button that has the focus is removed or disabled, its keys come to the group itself.
 pub view Buttons(children: view(), ...div) {
-  <div ... on.mousedown.prevent={} on.keydown={if event.key == " " { event.stop_propagation() }}>
+  <div
+    ...
+    on.mousedown.prevent={}
+    on.keydown={if event.key == " " and not event.target_is_self { event.stop_propagation() }}
+  >
     children()
   </div>
 }
