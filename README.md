@@ -9,10 +9,26 @@ browser, but a game in progress isn't.
 
     stet run --watch    # serves it at http://127.0.0.1:8080
     stet test           # the page tests need Chromium
+    stet test --scripts # and the scripts in test/ need Python too
     stet prove
     stet release        # writes the site to site/dist
 
 It's written in Stet, whose pages are experimental. It has only been tried in Chromium.
+
+## Open questions for the owner
+
+The brief settles none of these.
+
+- **Should a game in progress be safer?** Start over, R, Back, Reload and choosing the open pond in
+  Ponds all discard it at once, and Undo can't bring it back. The page could keep it, or offer a redo.
+- **Should hints look further ahead?** They look 8 beats past each touch. A player who misses the
+  ring in pond 2 by one beat is told to go back, though it closes again in 9. Some rings take far
+  longer, so looking further would mean hints that ask for long waits.
+- **Should a mistyped address say so?** `?pond=deep-4127.` quietly opens the player's next pond,
+  which a friend could take for the one that was shared.
+- **Will the page share a host with other games?** Scores are saved under the plain name "progress",
+  so another page there that uses that name would replace them. A new name would have to carry the
+  old scores over.
 
 ## How to play
 
@@ -31,8 +47,8 @@ touch that square with the opposite wave. Waiting is free, and par is the fewest
 
 The brief left some things open, and they're settled like this. A touch meets the ripples where
 they're shown, and then a beat passes. A bounce takes one beat and keeps a ripple's height. The bank
-bounces ripples as a stone does. Touching anything but water does nothing, and so does the second half
-of a double click. Undo and hints cost nothing.
+bounces ripples as a stone does. Touching anything but water does nothing. Undo and hints cost
+nothing. In play, a double click or a held key is one press, except that Wait and Undo count each.
 
 An address always means the same pond, since people share addresses and scores are saved under them.
 So a different generator, or a changed garden pond, needs new addresses. The nightly pond follows the
@@ -53,6 +69,7 @@ player's own date, and a game in progress carries on past midnight.
   be done in fewer" just when the game took par. lanes.stet explains the lower bound behind this.
 - A hint says only to wait just when waiting would win. Waiting then wins within twice as many beats
   as the pond is wide. No hint asks for a touch in the past, or goes back to a beat that hasn't been.
+  That a hint's touch is a good one is only tested.
 - No two places have the same key, which is what goes in an address and names a score, and a key
   always reads back as its place.
 - Recording a game keeps the lower score, ignores a game that isn't won, and neither changes nor adds
@@ -80,12 +97,14 @@ compiler.
 - That a drawing of a pond is read into the right squares, and which way each direction points.
 - The page itself: its controls, figures, words, drawing and layout, and that it opens the pond in its
   address and saves the score under that key.
+- That the picture comes back after the browser's graphics restart, and that the site works in any
+  folder of its host.
 
 The sounds are played during the tests, but nothing checks how they sound.
 
 ## Where things are
 
-Everything is in site/src.
+The program is in site/src. test/ has scripts for what a page test can't do to a browser.
 
 | Files | What they have |
 |-|-|
