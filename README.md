@@ -21,9 +21,9 @@ The brief settles none of these.
 
 - **Should a game in progress be safer?** Start over, R, Back, Reload and choosing the open pond in
   Ponds all discard it at once, and Undo can't bring it back. The page could keep it, or offer a redo.
-- **Should hints look further ahead?** They look 8 beats past each touch. A player who misses the
-  ring in pond 2 by one beat is told to go back, though it closes again in 9. Some rings take far
-  longer, so looking further would mean hints that ask for long waits.
+- **Should hints look further ahead?** Their search waits at most 8 beats for a touch. A player who
+  misses the ring in pond 2 by one beat is told to go back, though it closes again in 9. Some rings
+  take far longer, so looking further would mean hints that ask for long waits.
 - **Should a mistyped address say so?** `?pond=deep-4127.` quietly opens the player's next pond,
   which a friend could take for the one that was shared.
 - **Will the page share a host with other games?** Scores are saved under the plain name "progress",
