@@ -4,8 +4,8 @@ A quiet puzzle in a web page. The moon lies in pieces on a garden pond. Touch th
 places and moments to cancel its ripples, and the reflection gathers until it's whole.
 
 There are fifteen garden ponds that teach the game, a new pond for each date, and wild ponds of three
-depths that grow from a seed. Each has its own address to share. Your best scores are kept in the
-browser, but a game in progress isn't.
+depths that grow from a seed. Each has its own address to share. Your best scores and your
+unfinished games are kept in the browser.
 
     stet run --watch    # serves it at http://127.0.0.1:8080
     stet test           # the page tests need Chromium
@@ -14,21 +14,6 @@ browser, but a game in progress isn't.
     stet release        # writes the site to site/dist
 
 It's written in Stet, whose pages are experimental. It has only been tried in Chromium.
-
-## Open questions for the owner
-
-The brief settles none of these.
-
-- **Should a game in progress be safer?** Start over, R, Back, Reload and choosing the open pond in
-  Ponds all discard it at once, and Undo can't bring it back. The page could keep it, or offer a redo.
-- **Should hints look further ahead?** Their search waits at most 8 beats for a touch. A player who
-  misses the ring in pond 2 by one beat is told to go back, though it closes again in 9. Some rings
-  take far longer, so looking further would mean hints that ask for long waits.
-- **Should a mistyped address say so?** `?pond=deep-4127.` quietly opens the player's next pond,
-  which a friend could take for the one that was shared.
-- **Will the page share a host with other games?** Scores are saved under the plain name "progress",
-  so another page there that uses that name would replace them. A new name would have to carry the
-  old scores over.
 
 ## How to play
 
@@ -49,10 +34,25 @@ The brief left some things open, and they're settled like this. A touch meets th
 they're shown, and then a beat passes. A bounce takes one beat and keeps a ripple's height. The bank
 bounces ripples as a stone does. Touching anything but water does nothing. Undo and hints cost
 nothing. In play, a double click or a held key is one press, except that Wait and Undo count each.
+A hint's search waits at most 8 beats for a touch, so it may say to go back where a longer wait would
+still make par.
 
 An address always means the same pond, since people share addresses and scores are saved under them.
 So a different generator, or a changed garden pond, needs new addresses. The nightly pond follows the
-player's own date, and a game in progress carries on past midnight.
+player's own date, and a game in progress carries on past midnight. An address that names no pond
+opens the player's next one, with a notice that goes when the beat or the pond changes. A bare or empty
+address gets no notice.
+
+A pond's unfinished game is kept after every change, and opening that pond by any route carries on
+with it, Undo included. Choosing the open pond in Ponds only closes the dialog, unless it's won, when
+it starts afresh.
+
+- A game that comes back is exactly the game that was left, on the pond where it was played. If it
+  can't be read, or has a move that the rules refuse, the pond opens at beat 0.
+- A game that's won or at beat 0 isn't kept, and nor are any but the 20 that were changed last.
+- Tabs never disturb each other's play. On the same pond, the latest change is the one that's kept.
+- Keeping games never loses, changes or earns a best score.
+- If storage is full, play goes on.
 
 **Proved,** for every pond and every move:
 
