@@ -20,6 +20,30 @@ pub fn Game.new(take pond: Pond) -> Game {
   Game { waters: [pond.start], pond, moves: [] }
 }
 
+// The game after these moves, or none if the rules refuse one of them.
+pub fn Game.replay(pond: Pond, moves: [Move]) -> Game? {
+  claim if result is some(game) { identical(game.pond, pond) and game.moves == moves }
+
+  // Any game comes back from its own pond and moves, with the same water at every beat.
+  claim every played: Game {
+    if identical(played.pond, pond) and played.moves == moves { identical(result, some(played)) }
+  }
+
+  var game = Game(pond)
+  for beat, move in moves {
+    invariant identical(game.pond, pond) and game.moves == moves[..beat]
+    invariant every played: Game {
+      if identical(played.pond, pond) and played.moves == moves {
+        every earlier in 0..=beat { identical(game.waters[earlier], played.waters[earlier]) }
+      }
+    }
+
+    if not game.play(move) { return none }
+  }
+
+  game
+}
+
 pub fn Game.beat(self) -> Int { @moves.size }
 
 pub fn Game.touches(self) -> Int { touch_count(@moves) }
@@ -37,6 +61,8 @@ pub fn Game.is_won(self) -> Bool {
 
   @water().is_still()
 }
+
+pub fn Game.is_unfinished(self) -> Bool { @beat() > 0 and not @is_won() }
 
 // Returns false, and lets no time pass, for a touch on dry ground or a move after the pond is won.
 pub fn Game.play(edit self, move: Move) -> Bool {

@@ -1,4 +1,5 @@
 // The ripples on a pond, and what a touch and a beat do to them.
+import json { Json }
 import ./basin { Basin, Course, Direction, Square }
 
 pub table Wave | height: Int {
@@ -21,6 +22,7 @@ pub data Touch { square: Square, wave: Wave }
 
 // Each move takes one beat, and nothing else moves the water.
 pub type Move = wait | touch(Touch)
+pub Move is Json
 
 pub fn touch_count(moves: [Move]) -> Int { moves.count(move => move is :touch(_)) }
 

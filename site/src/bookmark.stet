@@ -1,0 +1,30 @@
+// The text that an unfinished game is kept as. It has only the moves, and the rules work out the
+// water again, so no text can bring back a game that couldn't have been played.
+import json { Json }
+import ./game { Game }
+import ./pond { Pond }
+import ./water { Move }
+
+data Bookmark { moves: List<Move> }
+Bookmark is Json { is_saved = true }
+
+pub fn text_for(game: Game) -> Text { json.encode(Bookmark { moves: game.moves }) }
+
+// The game to carry on with, which is a new one unless the text has an unfinished game of this
+// pond.
+pub fn game_from(text: Str?, pond: Pond) -> Game {
+  claim identical(result.pond, pond) and not result.is_won()
+
+  read_game(text, pond) else Game(pond)
+}
+
+fn read_game(text: Str?, pond: Pond) -> Game? {
+  bookmark = try json.try_decode<Bookmark>(try text)
+  game = try Game.replay(pond, bookmark.moves)
+  if game.is_unfinished() { game } else { none }
+}
+
+pub proof fn a_game_comes_back_as_it_was_left(game: Game) {
+  require not game.is_won()
+  claim identical(game_from(text_for(game), game.pond), game)
+}

@@ -1,0 +1,41 @@
+import ./garden { lessons }
+import ./helpers { Whim, crest, trough }
+import ./water { Move }
+
+fn two_rings() -> Pond { lessons[2].pond }
+
+fn two_rings_after(moves: [Move]) -> Game {
+  var game = Game(two_rings())
+  for move in moves { expect game.play(move) }
+  game
+}
+
+test "text that an earlier visit kept still gives its game" {
+  text = `{"moves":["wait","wait",{"touch":{"square":{"x":1,"y":3},"wave":"trough"}}]}`
+  expect game_from(text, two_rings()) == two_rings_after([:wait, :wait, trough(1, 3)])
+}
+
+test "any unfinished game comes back from its text" (whims: List<Whim>) {
+  var game = Game(two_rings())
+  for whim in whims { _ = game.play(whim.move()) }
+  if game.is_won() { game.rewind(game.beat() - 1) }
+  expect game_from(text_for(game), two_rings()) == game
+}
+
+test "text that can't be read gives a new game" {
+  text = each<Text?>(none, "", "null", "\{\}", `{"moves":["wait","wa`, `{"moves":["wait","jump"]}`)
+  expect game_from(text, two_rings()) == Game(two_rings())
+}
+
+test "a move that the rules refuse gives a new game, and so does a win" {
+  win: List<Move> = [:wait, :wait, trough(1, 3), crest(3, 1)]
+  expect two_rings_after(win).is_won()
+  moves = each<List<Move>>(
+    [:wait, crest(0, 0), :wait],
+    [:wait, crest(5, 1)],
+    [:wait, crest(-1, Int.max_value())],
+    win,
+    win + [:wait],
+  )
+  expect game_from(json.encode(Bookmark { moves }), two_rings()) == Game(two_rings())
+}
