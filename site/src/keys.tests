@@ -1,6 +1,8 @@
-import test_tabs { BrowserTab, css }
+import test_tabs { css }
 import ./helpers { trough }
-import ./tab { heading, label_of, open_pond, perform, score, square, still_first_pond }
+import ./tab {
+  beat, heading, label_of, open_pond, perform, score, square, still_first_pond, visit_afresh,
+}
 import ./water { Move }
 
 with test_tabs
@@ -57,7 +59,7 @@ test "after any button has been pressed, Space waits unless a button has the foc
   tab = open_pond("/?pond=6")
   perform(tab, moves)
   for button in tab.texts(css(".controls button:enabled")) {
-    tab.visit("/?pond=6")
+    visit_afresh(tab, "/?pond=6")
     perform(tab, moves)
     tab.press_in(button, "space")
     if tab.is_visible("Next pond") { tab.press("z") }
@@ -67,10 +69,6 @@ test "after any button has been pressed, Space waits unless a button has the foc
     tab.press("space")
     expect (button, beat(tab)) == (button, before + 1)
   }
-}
-
-fn beat(tab: BrowserTab) -> Int {
-  tab.texts(css(".score dd"))[3].to_int() else panic("the beat isn't a number")
 }
 
 test "the cursor stops at the edge, and stays on the grid of a smaller pond" {

@@ -7,6 +7,7 @@ import ./basin { Square }
 import ./chimes
 import ./game { Game }
 import ./hint { Hint, hint_for }
+import ./kept
 import ./place { Place }
 import ./progress { Progress }
 import ./shapes/motion { Motion }
@@ -18,7 +19,7 @@ pub live scores = @saved.value
 
 live asked_for = router.query("pond")
 pub var place = place_to_open()
-pub var game = Game(@place.pond())
+pub var game = kept.game_at(@place)
 pub var motion = Motion(1.0)
 
 // The wave that the next touch sends.
@@ -54,13 +55,17 @@ task follow_address {
 
 fn begin(new_place: Place) {
   @place = new_place
-  @game = Game(new_place.pond())
+  @game = kept.game_at(new_place)
   @requested_hint = none
   @motion.cut()
 }
 
 pub fn go_to(destination: Place) {
-  if destination == @place { start_over() } else { router.push("?pond={destination.key()}") }
+  if destination != @place {
+    router.push("?pond={destination.key()}")
+  } else if @game.is_won() {
+    start_over()
+  }
 }
 
 // A seed that's short enough to read out to a friend.
@@ -80,11 +85,14 @@ pub fn wait() { make(:wait) }
 
 fn make(move: Move) {
   if not @game.play(move) { return }
+  beat_changed()
   if @game.is_won() or not is_still_good(@requested_hint, move) { @requested_hint = none }
   @motion.show_move(@game.water_at(@game.beat() - 1), move)
   chimes.sound_last_move(@game)
   if @game.is_won() { save_score(@place.key(), @game) }
 }
+
+fn beat_changed() { kept.update(@place, @game) }
 
 // A hint lasts through the waits that it asks for.
 fn is_still_good(given: Hint?, move: Move) -> Bool {
@@ -95,17 +103,22 @@ fn save_score(key: Str, finished: Game) { @saved.change(it => it.record(key, fin
 
 pub fn undo() {
   move = copy @game.moves.last() else return
-  @game.rewind(@game.beat() - 1)
-  @requested_hint = none
+  rewind(@game.beat() - 1)
   @motion.show_undo(@game.water(), move)
 }
 
 pub fn start_over() { go_back_to(0) }
 
 fn go_back_to(beat: Int) {
-  @game.rewind(beat)
-  @requested_hint = none
+  rewind(beat)
   @motion.cut()
+}
+
+fn rewind(beat: Int) {
+  @requested_hint = none
+  if beat == @game.beat() { return }
+  @game.rewind(beat)
+  beat_changed()
 }
 
 // If the hint that's showing says to go back, asking again does so.

@@ -1,7 +1,7 @@
 // In play, a double click or a held key is one press, except that Wait and Undo count each of them.
 import test_tabs { BrowserTab, css }
 import ./keys
-import ./tab { hold, open_pond, square }
+import ./tab { hold, open_pond, square, visit_afresh }
 
 with test_tabs
 
@@ -9,7 +9,7 @@ type Position = strayed | won
 
 // The keyboard's cursor is left on a square of water.
 fn set_up(tab: BrowserTab, position: Position) {
-  tab.visit(if position == :won { "/?pond=1" } else { "/?pond=3" })
+  visit_afresh(tab, if position == :won { "/?pond=1" } else { "/?pond=3" })
   for key in ["space", "space", "up", "down", "enter"] { tab.press(key) }
 }
 

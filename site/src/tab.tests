@@ -12,6 +12,17 @@ pub fn open_pond(address: Str) -> BrowserTab {
   tab
 }
 
+// Opens a pond at beat 0, whatever game was left there.
+pub fn visit_afresh(tab: BrowserTab, address: Str) {
+  tab.visit(address)
+  tab.press("r")
+}
+
+pub fn choose_pond(tab: BrowserTab, tile: Str) {
+  tab.click("Ponds")
+  tab.click(tile)
+}
+
 pub fn square(x: Int, y: Int) -> Text { css("#square-{x}-{y}") }
 
 pub fn label_of(tab: BrowserTab, x: Int, y: Int) -> Text {
@@ -20,6 +31,10 @@ pub fn label_of(tab: BrowserTab, x: Int, y: Int) -> Text {
 
 // The ripples, the touches, the par and the beat.
 pub fn score(tab: BrowserTab) -> Text { tab.texts(css(".score dd")).join(" ") }
+
+pub fn beat(tab: BrowserTab) -> Int {
+  tab.texts(css(".score dd"))[3].to_int() else panic("the beat isn't a number")
+}
 
 pub fn wait_beats(tab: BrowserTab, count: Int) {
   for _ in 0..count { tab.click("Wait a beat") }

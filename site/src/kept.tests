@@ -1,0 +1,140 @@
+import test_tabs { BrowserTab, css, role }
+import ./helpers { crest, trough }
+import ./tab { beat, choose_pond, heading, open_pond, perform, score, wait_beats }
+
+with test_tabs
+
+fn score_after_reload(tab: BrowserTab) -> Text {
+  tab.reload()
+  score(tab)
+}
+
+test "a game outlasts a reload, and choosing its pond again, until it's started over" {
+  tab = open_pond("/?pond=3")
+  perform(tab, [:wait, :wait, trough(1, 3)])
+  expect score(tab) == "4 1 2 3" and score_after_reload(tab) == "4 1 2 3"
+  choose_pond(tab, "Two Rings. Par 2")
+  expect score(tab) == "4 1 2 3" and tab.count(role(:dialog)) == 0
+  tab.click("Undo")
+  expect score(tab) == "8 0 2 2" and score_after_reload(tab) == "8 0 2 2"
+  tab.click("Start over")
+  expect tab.stored_keys(:local).is_empty() and score_after_reload(tab) == "8 0 2 0"
+}
+
+test "each pond has its own game, and a won game leaves only its score" {
+  tab = open_pond("/?pond=3")
+  perform(tab, [:wait, :wait, trough(1, 3)])
+  choose_pond(tab, "Stepping Stones. Par 3")
+  wait_beats(tab, 1)
+  expect score(tab) == "12 0 3 1"
+  tab.back()
+  expect heading(tab)[1] == "Two Rings" and score(tab) == "4 1 2 3"
+  perform(tab, [crest(3, 1)])
+  expect tab.is_visible(role(:img, "The moon is whole")) and tab.is_visible("Best: 2 touches")
+  expect tab.stored_keys(:local) == ["game/4", "progress"] and score_after_reload(tab) == "8 0 2 0"
+  tab.click("Ponds")
+  expect tab.is_visible("Two Rings. Best 2, par 2")
+  tab.click("Stepping Stones. Par 3")
+  expect score(tab) == "12 0 3 1"
+}
+
+fn water(tab: BrowserTab) -> List<Text?> {
+  List.filled_by(25, i => tab.attribute(css("#square-{i % 5}-{i / 5}"), "aria-label"))
+}
+
+test "Undo goes back through a game that has come back, to the same water at every beat" {
+  set_time_limit(120s)
+  tab = open_pond("/?pond=3")
+  var earlier = List<List<Text?>>()
+  for move in [crest(1, 1), :wait, trough(3, 2)] {
+    earlier.push(water(tab))
+    perform(tab, [move])
+  }
+
+  left = water(tab)
+  tab.reload()
+  expect water(tab) == left
+  for expected in reverse earlier {
+    tab.click("Undo")
+    expect water(tab) == expected
+  }
+
+  expect tab.is_disabled("Undo")
+}
+
+test "going back by a hint is kept, and so is undoing a win" {
+  tab = open_pond("/?pond=3")
+  perform(tab, [:wait, :wait, trough(1, 3), trough(2, 2), :wait])
+  tab.click("Hint")
+  tab.click("Go back")
+  expect score_after_reload(tab) == "4 1 2 3"
+  perform(tab, [crest(3, 1)])
+  tab.click("Undo")
+  expect score_after_reload(tab) == "4 1 2 3"
+}
+
+test "the bare address and Next pond carry on with a game too" {
+  tab = open_pond("/?pond=2")
+  wait_beats(tab, 3)
+  tab.visit("/?pond=1")
+  wait_beats(tab, 2)
+  tab.visit("/")
+  expect score(tab) == "4 0 1 2"
+  perform(tab, [trough(2, 2)])
+  tab.click("Next pond")
+  expect score(tab) == "4 0 1 3" and tab.address() == "/?pond=2"
+}
+
+test "tabs on different ponds don't lose each other's games" {
+  first = open_pond("/?pond=3")
+  second = open_pond("/?pond=4")
+  wait_beats(first, 2)
+  wait_beats(second, 1)
+  wait_beats(first, 1)
+  expect score_after_reload(first) == "8 0 2 3" and score_after_reload(second) == "12 0 3 1"
+}
+
+test "tabs on the same pond play on undisturbed, and the latest change is kept" {
+  first = open_pond("/?pond=3")
+  second = open_pond("/?pond=3")
+  wait_beats(first, 3)
+
+  // At beat 0 there's nothing to start over or undo, so these aren't changes.
+  for key in ["r", "z"] { second.press(key) }
+  expect beat(second) == 0 and beat(open_pond("/?pond=3")) == 3
+
+  wait_beats(second, 1)
+  choose_pond(first, "Two Rings. Par 2")
+  expect beat(first) == 3 and beat(second) == 1
+  expect score_after_reload(first) == "8 0 2 1"
+}
+
+test "a damaged game opens at beat 0 and earns no score, and other games are unharmed" {
+  tab = open_pond("/?pond=4")
+  wait_beats(tab, 1)
+  on_the_bank = `{"moves":["wait",{"touch":{"square":{"x":0,"y":0},"wave":"crest"}}]}`
+  won = `{"moves":["wait","wait",{"touch":{"square":{"x":2,"y":2},"wave":"trough"}}]}`
+  for text in ["not a game", on_the_bank, won] {
+    tab.store(:local, "game/1", text)
+    tab.visit("/?pond=1")
+    expect score(tab) == "4 0 1 0" and tab.stored(:local, "progress") is none
+  }
+
+  wait_beats(tab, 1)
+  expect score_after_reload(tab) == "4 0 1 1"
+  tab.visit("/?pond=4")
+  expect score(tab) == "12 0 3 1"
+}
+
+test "play goes on when storage is full, and an earlier beat doesn't come back" {
+  tab = open_pond("/?pond=3")
+  wait_beats(tab, 1)
+  tab.set_storage_full(true)
+  perform(tab, [:wait, trough(1, 3)])
+  expect score(tab) == "4 1 2 3" and score_after_reload(tab) == "8 0 2 0"
+
+  wait_beats(tab, 1)
+  tab.set_storage_full(false)
+  wait_beats(tab, 1)
+  expect score_after_reload(tab) == "8 0 2 2"
+}
