@@ -5,10 +5,20 @@ import ./game { Game }
 import ./pond { Pond }
 import ./water { Move }
 
-data Bookmark { moves: List<Move> }
+// A later change has a higher serial number. A clock wouldn't do, since it can be set back.
+data Bookmark { serial: Int, moves: List<Move> }
 Bookmark is Json { is_saved = true }
 
-pub fn text_for(game: Game) -> Text { json.encode(Bookmark { moves: game.moves }) }
+// The other games' numbers are read at every move, so this leaves their moves unread.
+data Heading { serial: u32 }
+Heading is Json
+
+pub fn text_for(game: Game, serial: Int) -> Text {
+  json.encode(Bookmark { serial, moves: game.moves })
+}
+
+// Text that can't be read counts as the oldest.
+pub fn serial_of(text: Str) -> u32 { json.try_decode<Heading>(text)?.serial else 0 }
 
 // The game to carry on with, which is a new one unless the text has an unfinished game of this
 // pond.
@@ -24,7 +34,7 @@ fn read_game(text: Str?, pond: Pond) -> Game? {
   if game.is_unfinished() { game } else { none }
 }
 
-pub proof fn a_game_comes_back_as_it_was_left(game: Game) {
+pub proof fn a_game_comes_back_as_it_was_left(game: Game, serial: Int) {
   require not game.is_won()
-  claim identical(game_from(text_for(game), game.pond), game)
+  claim identical(game_from(text_for(game, serial), game.pond), game)
 }

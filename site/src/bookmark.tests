@@ -11,19 +11,27 @@ fn two_rings_after(moves: [Move]) -> Game {
 }
 
 test "text that an earlier visit kept still gives its game" {
-  text = `{"moves":["wait","wait",{"touch":{"square":{"x":1,"y":3},"wave":"trough"}}]}`
+  text = `{"serial":7,"moves":["wait","wait",{"touch":{"square":{"x":1,"y":3},"wave":"trough"}}]}`
   expect game_from(text, two_rings()) == two_rings_after([:wait, :wait, trough(1, 3)])
+  expect serial_of(text) == 7
 }
 
 test "any unfinished game comes back from its text" (whims: List<Whim>) {
   var game = Game(two_rings())
   for whim in whims { _ = game.play(whim.move()) }
   if game.is_won() { game.rewind(game.beat() - 1) }
-  expect game_from(text_for(game), two_rings()) == game
+  expect game_from(text_for(game, 1), two_rings()) == game
 }
 
 test "text that can't be read gives a new game" {
-  text = each<Text?>(none, "", "null", "\{\}", `{"moves":["wait","wa`, `{"moves":["wait","jump"]}`)
+  text = each<Text?>(
+    none,
+    "",
+    "null",
+    "\{\}",
+    `{"serial":1,"moves":["wait","wa`,
+    `{"serial":1,"moves":["wait","jump"]}`,
+  )
   expect game_from(text, two_rings()) == Game(two_rings())
 }
 
@@ -37,5 +45,5 @@ test "a move that the rules refuse gives a new game, and so does a win" {
     win,
     win + [:wait],
   )
-  expect game_from(json.encode(Bookmark { moves }), two_rings()) == Game(two_rings())
+  expect game_from(json.encode(Bookmark { serial: 1, moves }), two_rings()) == Game(two_rings())
 }

@@ -4,7 +4,10 @@ import ./bookmark
 import ./game { Game }
 import ./place { Place }
 
+const most_games = 20
 const prefix = "game/"
+
+data Entry { name: Text, serial: Int }
 
 fn name_for(place: Place) -> Text { prefix + place.key() }
 
@@ -14,10 +17,25 @@ pub fn game_at(place: Place) -> Game {
 
 pub fn update(place: Place, game: Game) {
   name = name_for(place)
-  is_kept = game.is_unfinished() and Storage.set(:local, name, bookmark.text_for(game))
+  if not game.is_unfinished() { return discard(name) }
 
-  // If there was no room, an earlier beat mustn't come back as the game that was left.
-  if not is_kept { discard(name) }
+  others = newest_first().filter(entry => entry.name != name)
+  serial = (others.first()?.serial else 0) + 1
+
+  // If there's no room, an earlier beat mustn't come back as the game that was left.
+  if not Storage.set(:local, name, bookmark.text_for(game, serial)) { return discard(name) }
+  for position in most_games - 1..others.size { discard(others[position].name) }
+}
+
+fn newest_first() -> List<Entry> {
+  var entries = List<Entry>()
+  for name in Storage.keys(:local) {
+    if name.starts_with(prefix) and Storage.get(:local, name) is some(text) {
+      entries.push(Entry { name, serial: bookmark.serial_of(text) })
+    }
+  }
+
+  entries.sorted_by(entry => -entry.serial)
 }
 
 fn discard(name: Str) { _ = Storage.set(:local, name, none) }

@@ -1,6 +1,7 @@
+import json
 import test_tabs { BrowserTab, css, role }
 import ./helpers { crest, trough }
-import ./tab { beat, choose_pond, heading, open_pond, perform, score, wait_beats }
+import ./tab { beat, choose_pond, heading, open_pond, perform, score, still_first_pond, wait_beats }
 
 with test_tabs
 
@@ -112,8 +113,8 @@ test "tabs on the same pond play on undisturbed, and the latest change is kept" 
 test "a damaged game opens at beat 0 and earns no score, and other games are unharmed" {
   tab = open_pond("/?pond=4")
   wait_beats(tab, 1)
-  on_the_bank = `{"moves":["wait",{"touch":{"square":{"x":0,"y":0},"wave":"crest"}}]}`
-  won = `{"moves":["wait","wait",{"touch":{"square":{"x":2,"y":2},"wave":"trough"}}]}`
+  on_the_bank = `{"serial":1,"moves":["wait",{"touch":{"square":{"x":0,"y":0},"wave":"crest"}}]}`
+  won = `{"serial":1,"moves":["wait","wait",{"touch":{"square":{"x":2,"y":2},"wave":"trough"}}]}`
   for text in ["not a game", on_the_bank, won] {
     tab.store(:local, "game/1", text)
     tab.visit("/?pond=1")
@@ -137,4 +138,44 @@ test "play goes on when storage is full, and an earlier beat doesn't come back" 
   tab.set_storage_full(false)
   wait_beats(tab, 1)
   expect score_after_reload(tab) == "8 0 2 2"
+}
+
+fn beat_on(tab: BrowserTab, key: Str) -> Int {
+  tab.visit("/?pond={key}")
+  beat(tab)
+}
+
+fn wait_on_shallow_pond(tab: BrowserTab, seed: Int) {
+  tab.visit("/?pond=shallow-{seed}")
+  wait_beats(tab, 1)
+}
+
+test "only the 20 games that were changed last are kept, and no score is dropped" {
+  set_time_limit(180s)
+  tab = open_pond("/?pond=1")
+  still_first_pond(tab)
+  for seed in 1..=21 { wait_on_shallow_pond(tab, seed) }
+  expect beat_on(tab, "shallow-1") == 0
+  expect beat_on(tab, "shallow-2") == 1 and beat_on(tab, "shallow-21") == 1
+
+  // The oldest game has only been looked at, so it's the next to go. A move renews the one after.
+  wait_on_shallow_pond(tab, 3)
+  expect tab.stored_keys(:local).count(name => name.starts_with("game/")) == 20
+  for seed in [22, 23] { wait_on_shallow_pond(tab, seed) }
+  expect [2, 3, 4, 5].map(seed => beat_on(tab, "shallow-{seed}")) == [0, 2, 0, 1]
+
+  tab.click("Ponds")
+  expect tab.is_visible("First Ring. Best 1, par 1")
+}
+
+test "a damaged game is the first to go, whatever number it has" {
+  tab = open_pond("/?pond=3")
+  for seed in 1..=19 {
+    tab.store(:local, "game/deep-{seed}", json.fill(`{"serial":?,"moves":["wait"]}`, seed))
+  }
+
+  tab.store(:local, "game/4", each("not a game", `{"serial":9223372036854775807,"moves":["wait"]}`))
+  wait_beats(tab, 1)
+  expect tab.stored(:local, "game/4") is none and tab.stored_keys(:local).size == 20
+  expect score_after_reload(tab) == "8 0 2 1"
 }
