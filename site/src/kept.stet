@@ -27,6 +27,14 @@ pub fn update(place: Place, game: Game) {
   for position in most_games - 1..others.size { discard(others[position].name) }
 }
 
+// Returns false if that can't make any room.
+pub fn give_up_oldest() -> Bool {
+  oldest = newest_first().last() else return false
+
+  // A browser that won't even empty an entry is refusing every write, so the game may as well stay.
+  Storage.set(:local, oldest.name, "") and Storage.set(:local, oldest.name, none)
+}
+
 fn newest_first() -> List<Entry> {
   var entries = List<Entry>()
   for name in Storage.keys(:local) {

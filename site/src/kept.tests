@@ -179,3 +179,12 @@ test "a damaged game is the first to go, whatever number it has" {
   expect tab.stored(:local, "game/4") is none and tab.stored_keys(:local).size == 20
   expect score_after_reload(tab) == "8 0 2 1"
 }
+
+test "no game is given up for a score that the browser would refuse anyway" {
+  tab = open_pond("/?pond=3")
+  wait_beats(tab, 1)
+  tab.visit("/?pond=1")
+  tab.set_storage_full(true)
+  still_first_pond(tab)
+  expect score(tab) == "0 1 1 3" and tab.stored_keys(:local) == ["game/3"]
+}

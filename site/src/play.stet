@@ -99,7 +99,13 @@ fn is_still_good(given: Hint?, move: Move) -> Bool {
   move == :wait and given is some(:touch_at(_, beat)) and beat >= @game.beat()
 }
 
-fn save_score(key: Str, finished: Game) { @saved.change(it => it.record(key, finished)) }
+// Kept games never crowd out a score. If there's no room for it, they're given up until there is.
+fn save_score(key: Str, finished: Game) {
+  loop {
+    @saved.change(it => it.record(key, finished))
+    if not @saved.has_failed or not kept.give_up_oldest() { return }
+  }
+}
 
 pub fn undo() {
   move = copy @game.moves.last() else return

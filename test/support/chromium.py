@@ -82,6 +82,31 @@ class Tab:
         assert "exceptionDetails" not in reply, reply["exceptionDetails"]
         return reply["result"].get("value")
 
+    def visit(self, address):
+        self.evaluate("window.isLeft = true")
+        self.tell("Page.navigate", url=address)
+        is_painted = "!window.isLeft && !!document.querySelector('canvas[width]')"
+        assert becomes_true(lambda: self.evaluate(is_painted)), "the pond was never painted"
+
+    def visit_pond(self, key):
+        self.visit(self.evaluate(f"new URL('?pond={key}', location).href"))
+
+    def click(self, *selectors):
+        for selector in selectors:
+            element = f"document.querySelector({selector!r})"
+            assert becomes_true(lambda: self.evaluate(f"!!{element}")), f"there's no {selector}"
+            box = self.evaluate(f"{element}.getBoundingClientRect().toJSON()")
+            middle = {"x": box["x"] + box["width"] / 2, "y": box["y"] + box["height"] / 2}
+            for step in ["mousePressed", "mouseReleased"]:
+                self.tell("Input.dispatchMouseEvent", type=step, button="left", clickCount=1, **middle)
+
+    def still_first_pond(self):
+        self.click(".wait", ".wait", "#square-2-2")
+
+    def beat(self):
+        self.evaluate("new Promise(requestAnimationFrame)")
+        return int(self.evaluate("document.querySelectorAll('.score dd')[3].textContent"))
+
 
 @contextlib.contextmanager
 def open_pond(key, flags=()):
@@ -100,10 +125,7 @@ def open_pond(key, flags=()):
         )
         try:
             tab = Tab(chromium)
-            address = f"http://127.0.0.1:{server.server_port}{FOLDER}?pond={key}"
-            tab.tell("Page.navigate", url=address)
-            is_painted = "!!document.querySelector('canvas[width]')"
-            assert becomes_true(lambda: tab.evaluate(is_painted)), "the pond was never painted"
+            tab.visit(f"http://127.0.0.1:{server.server_port}{FOLDER}?pond={key}")
             yield tab
         finally:
             chromium.stdin.close()

@@ -1,0 +1,37 @@
+#!/usr/bin/env python3
+"""Kept games never take the room that a score needs. A page test's storage has no real quota."""
+
+import json
+
+from support.chromium import open_pond
+
+
+def fill_storage(tab):
+    tab.evaluate(
+        """{
+          let filler = ''
+          for (let size = 1 << 24; size > 0; size >>= 1) {
+            try { localStorage.filler = filler + 'x'.repeat(size) } catch { continue }
+            filler = localStorage.filler
+          }
+        }"""
+    )
+
+
+with open_pond("1") as tab:
+    tab.evaluate("""localStorage.progress = '{"fewest_touches":{"5":9}}'""")
+    for key in ["4", "3", "2"]:
+        tab.visit_pond(key)
+        tab.click(".wait")
+    tab.visit_pond("1")
+    fill_storage(tab)
+    tab.still_first_pond()
+    assert tab.beat() == 3, "play didn't go on"
+
+    scores = json.loads(tab.evaluate("localStorage.progress"))["fewest_touches"]
+    assert scores == {"5": 9, "1": 1}, f"the saved scores are {scores}"
+    assert "couldn't be saved" not in tab.evaluate("document.body.innerText"), "a false alarm"
+
+    for key, expected in [("4", 0), ("3", 1), ("2", 1)]:
+        tab.visit_pond(key)
+        assert tab.beat() == expected, f"pond {key} opened at beat {tab.beat()}"
