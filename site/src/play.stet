@@ -1,4 +1,5 @@
 // The game that's being played, and everything that the player can do to it.
+import browser
 import locale
 import router
 import storage
@@ -51,6 +52,11 @@ task follow_address {
   wanted = place_to_open()
   if wanted != @place { begin(wanted) }
   if @asked_for != wanted.key() { router.replace("?pond={wanted.key()}") }
+}
+
+// Back may wake this page from the browser's memory, after the game has gone on in another.
+task reopen_on_return {
+  window.on_pageshow(event => if event.persisted { begin(@place) })
 }
 
 fn begin(new_place: Place) {
