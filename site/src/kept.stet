@@ -7,7 +7,8 @@ import ./place { Place }
 const most_games = 20
 const prefix = "game/"
 
-data Entry { name: Text, serial: Int }
+type Entry { name: Text, serial: Int }
+  claim @name.starts_with(prefix)
 
 fn name_for(place: Place) -> Text { prefix + place.key() }
 
@@ -16,19 +17,33 @@ pub fn game_at(place: Place) -> Game {
 }
 
 pub fn update(place: Place, game: Game) {
-  name = name_for(place)
-  if not game.is_unfinished() { return discard(name) }
+  // Nothing but a game's entry is touched, so no score is.
+  claim before Storage.set(_, name, _) { name.starts_with("game/") }
 
-  others = newest_first().filter(entry => entry.name != name)
+  // All that's written is this game, under its own pond, and only if it's under way.
+  claim before Storage.set(_, name, value) {
+    if value is some(text) {
+      name == "game/" + place.key()
+        and game.beat() > 0
+        and identical(bookmark.game_from(text, game.pond), game)
+    }
+  }
+
+  own = name_for(place)
+  if not game.is_unfinished() { return discard(own) }
+
+  others = newest_first().filter(entry => entry.name != own)
   serial = (others.first()?.serial else 0) + 1
 
   // If there's no room, an earlier beat mustn't come back as the game that was left.
-  if not Storage.set(:local, name, bookmark.text_for(game, serial)) { return discard(name) }
+  if not Storage.set(:local, own, bookmark.text_for(game, serial)) { return discard(own) }
   for position in most_games - 1..others.size { discard(others[position].name) }
 }
 
 // Returns false if that can't make any room.
 pub fn give_up_oldest() -> Bool {
+  claim before Storage.set(_, name, _) { name.starts_with("game/") }
+
   oldest = newest_first().last() else return false
 
   // A browser that won't even empty an entry is refusing every write, so the game may as well stay.
