@@ -61,6 +61,20 @@ body, .night {
 .squares .open { cursor: pointer }
 .squares :focus-visible { border-radius: 50%; outline: 2px solid var(--moonlight); outline-offset: 0 }
 
+/* This lies over the bank, so that nothing moves under a finger when it goes. */
+.stand-in {
+  position: absolute;
+  inset: auto 0 88%;
+  width: fit-content;
+  margin: 0 auto;
+  padding: 0.2em 0.7em;
+  border: 1px solid var(--crest);
+  border-radius: var(--radius);
+  background: var(--night);
+  font: min(1.1rem, var(--stage) / 26, 3.9vw) / 1.3 var(--serif);
+  pointer-events: none;
+}
+
 .masthead { grid-area: masthead; display: flex; align-items: center; padding-top: 1.25rem }
 
 .masthead h1 {

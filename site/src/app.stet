@@ -27,6 +27,10 @@ view Page() {
     <div class="stage">
       <Picture/>
       <Squares/>
+      // Unlike a status, an alert is announced even if it arrives with the page.
+      if play.is_stand_in {
+        <p class="stand-in" role="alert">"There’s no pond at that address, so here is another."</p>
+      }
     </div>
     <p class="advice" role="status">{words.remark(play.place, play.game, play.hint)}</p>
     <Score/>

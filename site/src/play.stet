@@ -23,6 +23,10 @@ pub var place = place_to_open()
 pub var game = kept.game_at(@place)
 pub var motion = Motion(1.0)
 
+// Whether this pond was opened in place of an address that names none, and hasn't been played
+// since.
+pub var is_stand_in = false
+
 // The wave that the next touch sends.
 pub var finger = Wave.trough
 
@@ -51,6 +55,7 @@ task follow_address {
 
   wanted = place_to_open()
   if wanted != @place { begin(wanted) }
+  if @asked_for is some(key) and key != "" and Place.parse(key) is none { @is_stand_in = true }
   if @asked_for != wanted.key() { router.replace("?pond={wanted.key()}") }
 }
 
@@ -62,6 +67,7 @@ task reopen_on_return {
 fn begin(new_place: Place) {
   @place = new_place
   @game = kept.game_at(new_place)
+  @is_stand_in = false
   @requested_hint = none
   @motion.cut()
 }
@@ -98,7 +104,10 @@ fn make(move: Move) {
   if @game.is_won() { save_score(@place.key(), @game) }
 }
 
-fn beat_changed() { kept.update(@place, @game) }
+fn beat_changed() {
+  kept.update(@place, @game)
+  @is_stand_in = false
+}
 
 // A hint lasts through the waits that it asks for.
 fn is_still_good(given: Hint?, move: Move) -> Bool {
