@@ -100,6 +100,11 @@ class Tab:
             for step in ["mousePressed", "mouseReleased"]:
                 self.tell("Input.dispatchMouseEvent", type=step, button="left", clickCount=1, **middle)
 
+    def press(self, code, key, modifiers=0):
+        """Presses the key in the position `code`, on a layout where it types `key`."""
+        for step in ["keyDown", "keyUp"]:
+            self.tell("Input.dispatchKeyEvent", type=step, code=code, key=key, modifiers=modifiers)
+
     def still_first_pond(self):
         self.click(".wait", ".wait", "#square-2-2")
 
