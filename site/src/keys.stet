@@ -1,4 +1,5 @@
 // The keyboard's shortcuts. The help lists them from the same table that runs them.
+import unicode
 import widgets/shortcuts { Command, Listener }
 import ./aim
 import ./basin { Direction }
@@ -23,7 +24,7 @@ pub fn press(event: KeyEvent) {
     aim.move_cursor(direction)
   }
 
-  chosen = @listener.press(event, commands) else return
+  chosen = @listener.press(KeyEvent { ..event, key: meant_by(event) }, commands) else return
   if event.repeat and not chosen.repeats_when_held { return }
   match chosen {
     :wait => play.wait()
@@ -33,6 +34,19 @@ pub fn press(event: KeyEvent) {
     :hint => play.ask_for_hint()
     :next => if play.game.is_won() { play.go_on() }
   }
+}
+
+// A non-Latin layout can't type the shortcuts, so its letters stand for those of a US keyboard.
+fn meant_by(event: KeyEvent) -> Text {
+  letter = event.code.strip_prefix("Key") else return event.key
+  is_non_latin = event.key != "" and event.key.chars.all(is_non_latin_letter)
+  if is_non_latin { letter.lower_ascii() } else { event.key }
+}
+
+// Alphabets such as Thai have letters that Unicode counts as marks.
+fn is_non_latin_letter(char: Char) -> Bool {
+  (unicode.is_letter(char) or unicode.mark_category(char) is not none)
+    and unicode.script(char) is not :latin | :common | :inherited
 }
 
 table arrow(key: Str) -> Direction? {

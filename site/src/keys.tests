@@ -97,3 +97,17 @@ test "Shift and Enter send the other wave, and H asks for a hint" {
   tab.press("h")
   expect tab.is_visible("Go back") and score(tab) == "8 1 1 1"
 }
+
+test "a letter of a non-Latin alphabet stands for the US letter in its position" {
+  key = each("я", "Я", "ζ", "ז", "ئ", "لا", "ზ", "զ", "ผ", "\u{0e37}", "ी", "ㅋ")
+  expect meant_by(KeyEvent { key, code: "KeyZ" }) == "z"
+}
+
+test "any other key goes by what it types" {
+  key = each("y", "Y", "à", "ß", "ı", "ẓ", "ə", "µ", ";", "«", "؟", "٣", "\u{301}", "Dead", "")
+  expect meant_by(KeyEvent { key, code: "KeyZ" }) == key
+}
+
+test "a non-Latin letter where a US keyboard has no letter is no shortcut" {
+  expect meant_by(KeyEvent { key: "х", code: each("BracketLeft", "") }) == "х"
+}
