@@ -7,6 +7,9 @@ from support.listening import listen_after, sounds, start_listening, stays_silen
 TURN_OFF = "[aria-label='Turn sound off']"
 TURN_ON = "[aria-label='Turn sound on']"
 
+# Moves in the first pond that end in each kind of sound: a lap, a drip, a bell and the chime.
+SOUNDS = [[".wait"], ["#square-1-1"], ["#square-0-2"], [".wait", ".wait", "#square-2-2"]]
+
 
 def turning_sound_off_stops_the_closing_chime(tab):
     tab.still_first_pond()
@@ -21,7 +24,25 @@ def turning_sound_off_stops_the_closing_chime(tab):
     assert sounds(tab), "a wait made no sound once it was on again"
 
 
-for check in [turning_sound_off_stops_the_closing_chime]:
+def every_sound_stops_whichever_tab_turns_it_off(tab):
+    other = tab.open_another()
+    for muter, event in [(tab, "click"), (other, "storage")]:
+        for moves in SOUNDS:
+            tab.press("KeyR", "r")
+            tab.click(*moves)
+            assert sounds(tab), f"{moves} made no sound"
+            listen_after(tab, event)
+            muter.evaluate(f"document.querySelector({TURN_OFF!r}).click()")
+
+            # Notes that hadn't begun must stay gone, even if sound is back before they were due.
+            tab.click(TURN_ON)
+            assert stays_silent(tab), f"{moves} rang on after the {event} that turned sound off"
+
+
+for check in [
+    turning_sound_off_stops_the_closing_chime,
+    every_sound_stops_whichever_tab_turns_it_off,
+]:
     with open_pond("1") as tab:
         start_listening(tab)
         check(tab)

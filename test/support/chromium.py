@@ -91,6 +91,13 @@ class Tab:
     def visit_pond(self, key):
         self.visit(self.evaluate(f"new URL('?pond={key}', location).href"))
 
+    def open_another(self):
+        """Opens this page in a second tab, behind this one."""
+        other = Tab(self.chromium)
+        other.visit(self.evaluate("location.href"))
+        self.tell("Page.bringToFront")
+        return other
+
     def click(self, *selectors):
         for selector in selectors:
             element = f"document.querySelector({selector!r})"

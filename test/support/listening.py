@@ -44,7 +44,8 @@ def start_listening(tab):
 
 def listen_after(tab, event):
     """Ignores all that sounds until a tenth of a second after the next such event."""
-    tab.evaluate(f"addEventListener({event!r}, () => markTime(0.1), {{capture: true, once: true}})")
+    options = "{ capture: true, once: true }"
+    tab.evaluate(f"addEventListener({event!r}, () => markTime(0.1), {options})")
 
 
 def sounds(tab):
