@@ -4,7 +4,7 @@ import storage
 import ./game { Game }
 import ./water { Touch }
 
-live preference = storage.slot("is_sound_on", true)
+live preference = storage.slot("is_sound_on", true, on.outside_change: hush_if_off())
 pub live is_on = @preference.value
 
 // A browser allows sound only after a click or a key press, so this is made for the first note.
@@ -17,7 +17,19 @@ fn pitch(step: Int) -> F64 {
   220.0 * (F64(12 * (step / 5) + scale[step % 5]) / 12.0).exp2()
 }
 
-pub fn toggle() { @preference.set(not @is_on) }
+pub fn toggle() {
+  @preference.set(not @is_on)
+  hush_if_off()
+}
+
+// Closing the context ends all of its notes for good, even those that haven't begun.
+action hush_if_off() {
+  overlap if running
+
+  if @is_on { return }
+  context = @audio.take() else return
+  await context.close()
+}
 
 pub fn sound_last_move(game: Game) {
   before = game.water_at(game.beat() - 1)
