@@ -1,7 +1,9 @@
 import json
+import random
 import test_tabs { BrowserTab, css, role }
 import ./helpers { crest, trough }
 import ./tab { beat, choose_pond, heading, open_pond, perform, score, still_first_pond, wait_beats }
+import ./water { Move }
 
 with test_tabs
 
@@ -187,4 +189,59 @@ test "no game is given up for a score that the browser would refuse anyway" {
   tab.set_storage_full(true)
   still_first_pond(tab)
   expect score(tab) == "0 1 1 3" and tab.stored_keys(:local) == ["game/3"]
+}
+
+// What one tab should have, in the model below.
+data Sitting { pond: Int, moves: List<Move> }
+
+fn figures_for(sitting: Sitting) -> Text {
+  var game = Game(Place.garden(sitting.pond).pond())
+  for move in sitting.moves { expect game.play(move) }
+  "{game.water().ripple_count()} {game.touches()} {game.pond.par()} {game.beat()}"
+}
+
+test "two tabs that wander among two ponds always find the game that was changed last" {
+  set_time_limit(180s)
+  var dice = random.new(each(1, 2))
+  tabs = [open_pond("/?pond=3"), open_pond("/?pond=3")]
+  var sittings = List.filled(2, Sitting { pond: 3, moves: [] })
+  var latest = Map<Int, List<Move>>()
+  for _ in 0..40 {
+    which = dice.below(2)
+    tab = tabs[which]
+    edit sitting = sittings[which]
+    before = copy sitting.moves
+    step = dice.below(8)
+    match step {
+      0..=3 => {
+        move = [Move.wait, :wait, crest(2, 1), trough(2, 3)][step]
+        perform(tab, [move])
+        sitting.moves.push(move)
+      }
+      4 => {
+        tab.press("z")
+        _ = sitting.moves.pop()
+      }
+      5 => {
+        tab.press("r")
+        sitting.moves.clear()
+      }
+      6 => tab.reload()
+      else => {
+        sitting.pond = if sitting.pond == 3 { 4 } else { 3 }
+        choose_pond(
+          tab,
+          if sitting.pond == 3 { "Two Rings. Par 2" } else { "Stepping Stones. Par 3" },
+        )
+      }
+    }
+
+    if step >= 6 {
+      sitting.moves = latest.get(sitting.pond) else []
+    } else if sitting.moves != before {
+      latest[sitting.pond] = sitting.moves
+    }
+
+    expect tabs.map(score) == sittings.map(figures_for)
+  }
 }
