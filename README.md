@@ -28,6 +28,10 @@ touch that square with the opposite wave. Waiting is free, and par is the fewest
 | Wait a beat | Wait a beat | Space |
 | Undo, start over, get a hint, go on | Their buttons | Z, R, H, N |
 
+A key that types a letter of a non-Latin alphabet counts as the letter in its position on a US
+keyboard, and so does one that types such an alphabet's own vowel or tone sign, as in Thai. Any other
+key goes by what it types. Combinations with Ctrl, Alt or Meta are left to the browser.
+
 ## The rules that it keeps
 
 The brief left some things open, and they're settled like this. A touch meets the ripples where
@@ -51,8 +55,14 @@ it starts afresh.
   can't be read, or has a move that the rules refuse, the pond opens at beat 0.
 - A game that's won or at beat 0 isn't kept, and nor are any but the 20 that were changed last.
 - Tabs never disturb each other's play. On the same pond, the latest change is the one that's kept.
-- Keeping games never loses, changes or earns a best score.
-- If storage is full, play goes on.
+  Opening a pond isn't a change, and nor is R at beat 0.
+- Keeping games never loses, changes or earns a best score. If a score has no room to be saved, the
+  oldest games are given up until it has.
+- If storage is full, play goes on. A game that couldn't be kept opens at beat 0, and not at some
+  earlier beat.
+
+With sound off, the page is silent. Turning it off, in any tab, ends every note within a tenth of a
+second, even one that hasn't begun, and turning it on again brings none of them back.
 
 **Proved,** for every pond and every move:
 
@@ -74,8 +84,13 @@ it starts afresh.
   always reads back as its place.
 - Recording a game keeps the lower score, ignores a game that isn't won, and neither changes nor adds
   a score for any other key.
+- Any game that isn't won reads back from its kept text exactly, with the same water at every beat. No
+  text, however damaged, reads as a game that's won or that's on another pond.
+- Keeping a game writes nothing but that game, under the key that it's given, and only if it's past
+  beat 0 and not won. Neither that nor giving games up touches anything in storage but kept games.
+  That a game does get kept, and under its own pond's key, is only tested.
 
-The proofs are about the rules' functions, and stop short of the page that calls them and draws their
+The proofs are about those functions, and stop short of the page that calls them and draws their
 answers. They cover calls that return, so they don't rule out a panic or a search that never ends.
 
 **Checked each time that a pond is built:** it starts with ripples, playing its own touches stills it,
@@ -97,10 +112,15 @@ compiler.
 - That a drawing of a pond is read into the right squares, and which way each direction points.
 - The page itself: its controls, figures, words, drawing and layout, and that it opens the pond in its
   address and saves the score under that key.
+- That a game is kept after every change and comes back by every route, which 20 are kept, and what
+  happens with two tabs, a damaged game or full storage.
+- The notice for a mistyped address. It's marked as an alert, but no screen reader has been tried.
+- The letter keys, on eleven keyboard layouts.
+- That moves make a sound when it's on, and that the page is silent once it's off.
 - That the picture comes back after the browser's graphics restart, and that the site works in any
   folder of its host.
 
-The sounds are played during the tests, but nothing checks how they sound.
+A script listens for whether there's a sound, but nothing checks how it sounds.
 
 ## Where things are
 
@@ -113,10 +133,14 @@ The program is in site/src. test/ has scripts for what a page test can't do to a
 | proofs/ | Why the lower bound in lanes is true, and when waiting is enough |
 | shapes/ | The geometry of the moon, the ripples and the shore, and their motion |
 | paint/ | The painting on the canvas |
+| bookmark, kept | An unfinished game as text, and the ones that the browser keeps |
 | play, aim, keys, chimes | The page's state, its keys and its sound |
 | app and the rest | The views, and their words |
 
 The page uses Stet's look, icons, dialog and shortcuts. It leaves out extra/undo, because a hint needs
 to read earlier beats and the game's claims are about that history. It leaves out list_keys, which
-moves along one axis and not over a grid, and toasts and tooltips, because one line of advice says all
-that there is to say.
+moves along one axis and not over a grid, and tooltips, because one line of advice says all that there
+is to say. It leaves out toasts, because the notice for a mistyped address has to go when the beat
+changes, and a toast goes by a timer or by hand. Games are kept with plain `Storage`, because one
+`storage.slot` would let a tab or a damaged game lose the others, and `storage.records` isn't read
+until after the pond has opened.
