@@ -17,7 +17,7 @@ pub fn text_for(game: Game, serial: Int) -> Text {
   json.encode(Bookmark { serial, moves: game.moves })
 }
 
-// Text that can't be read counts as the oldest.
+// A game whose number can't be read counts as the oldest.
 pub fn serial_of(text: Str) -> u32 { json.try_decode<Heading>(text)?.serial else 0 }
 
 // The game to carry on with, which is a new one unless the text has an unfinished game of this

@@ -170,7 +170,7 @@ test "only the 20 games that were changed last are kept, and no score is dropped
   expect tab.is_visible("First Ring. Best 1, par 1")
 }
 
-test "a damaged game is the first to go, whatever number it has" {
+test "a game whose number can't be read is the first to go" {
   tab = open_pond("/?pond=3")
   for seed in 1..=19 {
     tab.store(:local, "game/deep-{seed}", json.fill(`{"serial":?,"moves":["wait"]}`, seed))
