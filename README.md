@@ -19,6 +19,7 @@ It's written in Stet, whose pages are experimental. It has only been tried in Ch
 
 Gold ripples are crests and hollow blue ones are troughs. Wait until some meet on one square, and
 touch that square with the opposite wave. Waiting is free, and par is the fewest touches that will do.
+A ripple that's drawn as an arrowhead on a green stem is bound for the reeds, and needs no touch.
 
 | To | Click or tap | Keys |
 |-|-|-|
@@ -26,7 +27,9 @@ touch that square with the opposite wave. Waiting is free, and par is the fewest
 | Send the other wave once | Right click, or Shift and click | Shift and Enter |
 | Choose the wave | Crest or Trough | X |
 | Wait a beat | Wait a beat | Space |
-| Undo, start over, get a hint, go on | Their buttons | Z, R, H, N |
+| Undo, redo, start over, get a hint, go on | Their buttons | Z, Y, R, H, N |
+| Choose a beat | The timeline, or drag along it | Tab to it, then arrows, Home or End |
+| Go to the touch before or after | Its mark on the timeline | Tab to it, then Page Down or Page Up |
 
 A key that types a letter of a non-Latin alphabet counts as the letter in its position on a US
 keyboard, and so does one that types such an alphabet's own vowel or tone sign, as in Thai. Any other
@@ -37,9 +40,27 @@ key goes by what it types. Combinations with Ctrl, Alt or Meta are left to the b
 The brief left some things open, and they're settled like this. A touch meets the ripples where
 they're shown, and then a beat passes. A bounce takes one beat and keeps a ripple's height. The bank
 bounces ripples as a stone does. Touching anything but water does nothing. Undo and hints cost
-nothing. In play, a double click or a held key is one press, except that Wait and Undo count each.
-A hint's search waits at most 8 beats for a touch, so it may say to go back where a longer wait would
-still make par.
+nothing. In play, a double click or a held key is one press, except that Wait, Undo, Redo and the
+timeline's keys count each. A hint's search waits at most 8 beats for a touch, so it may say to go back
+where a longer wait would still make par.
+
+Undo, Start over and a hint's Go back remember the moves that they take back. A game's *line* is its
+moves played, and then those remembered. Redo makes the next remembered move just as if by hand. Making
+that move by hand keeps the rest, any other move forgets them all, and a refused move forgets nothing.
+Remembered moves count for nothing in the figures, hints or scores.
+
+The timeline runs from beat 0 to 12 beats after the beat of the line's last touch (to beat 12 if it has
+none), or to the line's end if that's later. But it stops where the pond would be still.
+
+- However a beat is reached, the water and figures are what playing the line that far by hand gives.
+- Going back is undoing, and going forward is redoing. Past the line's end it's waiting, and those waits
+  join the line. Going back and forth never adds, loses or changes a touch.
+- Choosing another beat is immediate and silent, and clears a requested hint. Choosing the present beat
+  changes nothing, and nor does R at beat 0.
+- A win that's reached on the timeline has its score and its chime, even in the middle of a drag. Only
+  stilling the pond earns a score, and opening a game never does.
+- With the focus on the timeline, Right and Up go forward, and Left and Down go back. The pointer never
+  gives it the focus.
 
 An address always means the same pond, since people share addresses and scores are saved under them.
 So a different generator, or a changed garden pond, needs new addresses. The nightly pond follows the
@@ -48,12 +69,13 @@ opens the player's next one, with a notice that goes when the beat or the pond c
 address gets no notice.
 
 A pond's unfinished game is kept after every change, and opening that pond by any route carries on
-with it, Undo included. Choosing the open pond in Ponds only closes the dialog, unless it's won, when
-it starts afresh.
+with it, with its whole line and at the same beat. Choosing the open pond in Ponds only closes the
+dialog, unless it's won, when it starts afresh with an empty line.
 
 - A game that comes back is exactly the game that was left, on the pond where it was played. If it
-  can't be read, or has a move that the rules refuse, the pond opens at beat 0.
-- A game that's won or at beat 0 isn't kept, and nor are any but the 20 that were changed last.
+  can't be read, or the rules refuse any move of its line, the pond opens at beat 0 with an empty line.
+- A game that's won or has an empty line isn't kept, and nor are any but the 20 that were changed last.
+  A won game is kept again once the player goes back.
 - Tabs never disturb each other's play. On the same pond, the latest change is the one that's kept.
   Opening a pond isn't a change, and nor is R at beat 0.
 - Keeping games never loses, changes or earns a best score. If a score has no room to be saved, the
