@@ -117,8 +117,8 @@ body, .night {
 
 .controls { grid-area: controls; display: grid; gap: 0.6rem; touch-action: manipulation }
 .fingers { display: grid; grid-template-columns: 1fr 1fr; gap: 0.6rem }
-.tools { display: grid; grid-template-columns: repeat(3, 1fr) }
-.tools button { min-height: 2.75rem; padding-inline: 0.3rem; color: var(--mist) }
+.tools { display: grid; grid-template-columns: 1fr 1fr 1.4fr 1.25fr }
+.tools button { gap: 0.3rem; min-height: 2.75rem; padding-inline: 0; color: var(--mist) }
 .tools .urged { color: var(--firefly) }
 
 .finger, .wait, .next, .best { min-height: 3.25rem; font-size: 1rem }

@@ -44,8 +44,9 @@ def effect(tab, is_won, position, key, modifiers=0):
     if tab.evaluate("location.search") != "?pond=2":
         tab.visit_pond("2")
     tab.press("KeyR", "r")
-    for _ in range(4):
+    for _ in range(5):
         tab.press("Space", " ")
+    tab.press("KeyZ", "z")
     tab.evaluate("document.querySelector('.finger').click()")
     if is_won:
         tab.evaluate("document.querySelector('#square-1-1').click()")
@@ -79,12 +80,13 @@ def try_letter(tab, letter):
 
 with open_pond("2") as tab:
     letters = listed_letters(tab)
-    assert set(letters) >= set("xzrhn"), f"the help lists {letters}"
+    assert set(letters) >= set("xzyrhn"), f"the help lists {letters}"
     for letter in letters:
         try_letter(tab, letter)
 
 with open_pond("3") as tab:
     tab.click(".wait", ".wait", ".wait")
-    for code, key, expected in [("KeyZ", "я", 2), ("KeyZ", "y", 2), ("KeyY", "z", 1), ("KeyR", "к", 0)]:
+    presses = [("KeyZ", "я", 2), ("KeyZ", "y", 3), ("KeyY", "z", 2), ("KeyR", "к", 0), ("KeyY", "н", 1)]
+    for code, key, expected in presses:
         tab.press(code, key)
         assert tab.beat() == expected, f"{code} typing {key} left beat {tab.beat()}, not {expected}"

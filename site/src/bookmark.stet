@@ -14,7 +14,7 @@ data Heading { serial: u32 }
 Heading is Json
 
 pub fn text_for(game: Game, serial: Int) -> Text {
-  json.encode(Bookmark { serial, moves: game.moves })
+  json.encode(Bookmark { serial, moves: game.moves() })
 }
 
 // A game whose number can't be read counts as the oldest.

@@ -33,7 +33,7 @@ action hush_if_off() {
 
 pub fn sound_last_move(game: Game) {
   before = game.water_at(game.beat() - 1)
-  match game.moves[game.beat() - 1] {
+  match game.moves()[game.beat() - 1] {
     :wait => lap(game.beat())
     :touch(touch) => drip(touch, before.canceled_by(touch).size)
   }

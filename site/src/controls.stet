@@ -38,6 +38,10 @@ pub view Controls() {
         <Icon name={icons.undo_2}/>
         "Undo"
       </button>
+      <button class="ghost" disabled={play.game.remembered().is_empty()} on.click={play.redo()}>
+        <Icon name={icons.redo_2}/>
+        "Redo"
+      </button>
       <button class="ghost" disabled={play.game.beat() == 0} on.click={play.start_over()}>
         <Icon name={icons.rotate_ccw}/>
         "Start over"

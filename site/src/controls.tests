@@ -1,6 +1,6 @@
 import test_tabs { css }
 import ./helpers { crest, trough }
-import ./tab { advice, hold, open_pond, perform, score, wait_beats }
+import ./tab { advice, choose_pond, hold, open_pond, perform, score, still_first_pond, wait_beats }
 
 with test_tabs
 
@@ -69,4 +69,51 @@ test "the count of touches is marked only once it's over par" {
   expect tab.count(css(".over")) == 0
   perform(tab, [trough(3, 3)])
   expect tab.texts(css(".over")) == ["2"]
+}
+
+test "Redo brings back what Start over took, until a different move is made" {
+  tab = open_pond("/?pond=3")
+  expect tab.is_disabled("Redo")
+  perform(tab, [:wait, :wait, trough(1, 3)])
+  tab.click("Start over")
+  expect score(tab) == "8 0 2 0"
+  tab.click("Redo")
+  perform(tab, [:wait, trough(0, 0)])
+  expect score(tab) == "8 0 2 2"
+
+  // The touch is made with its own wave, whichever is chosen now.
+  tab.click("Crest")
+  tab.click("Redo")
+  expect score(tab) == "4 1 2 3" and tab.is_disabled("Redo")
+  tab.click("Undo")
+  wait_beats(tab, 1)
+  tab.press("y")
+  expect score(tab) == "8 0 2 3" and tab.is_disabled("Redo")
+}
+
+test "Redo brings back what a hint took, and the hint goes once its beat has passed" {
+  tab = open_pond("/?pond=5")
+  lesson = advice(tab)
+  wait_beats(tab, 2)
+  tab.click("Hint")
+  tab.click("Go back")
+  expect score(tab) == "12 0 3 1"
+  expect advice(tab) == "Now touch the firefly’s square (row 5, column 4) with a crest."
+  tab.click("Redo")
+  expect score(tab) == "12 0 3 2" and advice(tab) == lesson
+}
+
+test "a hint counts down through a wait that's redone" {
+  tab = open_pond("/?pond=3")
+  wait_beats(tab, 2)
+  for key in ["r", "h", "y"] { tab.press(key) }
+  expect advice(tab)
+    == "Wait 1 beat, then touch the firefly’s square (row 4, column 2) with a trough."
+}
+
+test "choosing a pond that has just been won starts it afresh, with nothing to redo" {
+  tab = open_pond("/")
+  still_first_pond(tab)
+  choose_pond(tab, "First Ring. Best 1, par 1")
+  expect score(tab) == "4 0 1 0" and tab.is_disabled("Redo")
 }

@@ -1,39 +1,48 @@
-// One attempt at a pond, which remembers each beat so that it can be taken back.
+// One attempt at a pond, which remembers each beat so that it can be taken back and made again.
 import ./lanes { no_way_has_fewer_touches, touches_needed, waiting_is_enough }
 import ./pond { Pond }
 import ./water { Move, Water, is_history, touch_count }
 
-// `waters` has the water at the start, and then after each move. Nothing but a move changes it, and
-// no move is made once it's still.
-pub type Game { pub readonly pond: Pond, pub readonly moves: List<Move>, waters: List<Water> }
-  claim @waters.size == @moves.size + 1 and identical(@waters[0], @pond.start)
-  claim every beat in 0..@moves.size {
+// `line` has the moves that were played before the `present` beat, and then those that were taken
+// back. `waters` has the water at the start, and then after each move of the line. Nothing but a
+// move changes it, and no move is made once it's still.
+pub type Game {
+  pub readonly pond: Pond,
+  pub readonly line: List<Move>,
+  waters: List<Water>,
+  present: Int,
+}
+  claim 0 <= @present <= @line.size
+  claim @waters.size == @line.size + 1 and identical(@waters[0], @pond.start)
+  claim every beat in 0..@line.size {
     not @waters[beat].is_still()
-      and @waters[beat].allows(@moves[beat])
-      and identical(@waters[beat + 1], @waters[beat].after(@moves[beat]))
+      and @waters[beat].allows(@line[beat])
+      and identical(@waters[beat + 1], @waters[beat].after(@line[beat]))
   }
-  claim is_history(@waters, @moves)
+  claim is_history(@waters, @line)
 
 pub fn Game.new(take pond: Pond) -> Game {
-  claim identical(result.pond, pond) and result.moves.is_empty() and not result.is_won()
+  claim identical(result.pond, pond) and result.line.is_empty() and not result.is_won()
 
-  Game { waters: [pond.start], pond, moves: [] }
+  Game { waters: [pond.start], pond, line: [], present: 0 }
 }
 
 // The game after these moves, or none if the rules refuse one of them.
 pub fn Game.replay(pond: Pond, moves: [Move]) -> Game? {
-  claim if result is some(game) { identical(game.pond, pond) and game.moves == moves }
+  claim if result is some(game) { identical(game.pond, pond) and game.moves() == moves }
 
   // Any game comes back from its own pond and moves, with the same water at every beat.
   claim every played: Game {
-    if identical(played.pond, pond) and played.moves == moves { identical(result, some(played)) }
+    if identical(played.pond, pond) and played.moves() == moves and played.line == moves {
+      identical(result, some(played))
+    }
   }
 
   var game = Game(pond)
   for beat, move in moves {
-    invariant identical(game.pond, pond) and game.moves == moves[..beat]
+    invariant identical(game.pond, pond) and game.line == moves[..beat] and game.present == beat
     invariant every played: Game {
-      if identical(played.pond, pond) and played.moves == moves {
+      if identical(played.pond, pond) and played.line == moves {
         every earlier in 0..=beat { identical(game.waters[earlier], played.waters[earlier]) }
       }
     }
@@ -44,9 +53,14 @@ pub fn Game.replay(pond: Pond, moves: [Move]) -> Game? {
   game
 }
 
-pub fn Game.beat(self) -> Int { @moves.size }
+pub fn Game.beat(self) -> Int { @present }
 
-pub fn Game.touches(self) -> Int { touch_count(@moves) }
+// The moves that have been played. Only these count in the figures, hints and scores.
+pub fn Game.moves(self) -> [Move] { @line[..@present] }
+
+pub fn Game.remembered(self) -> [Move] { @line[@present..] }
+
+pub fn Game.touches(self) -> Int { touch_count(@moves()) }
 
 pub fn Game.water_at(self, beat: Int) -> read Water {
   require 0 <= beat <= @beat()
@@ -54,7 +68,7 @@ pub fn Game.water_at(self, beat: Int) -> read Water {
   @waters[beat]
 }
 
-pub fn Game.water(self) -> read Water { @waters[@moves.size] }
+pub fn Game.water(self) -> read Water { @waters[@present] }
 
 pub fn Game.is_won(self) -> Bool {
   claim result == (@water().ripples.size == 0)
@@ -67,24 +81,35 @@ pub fn Game.is_unfinished(self) -> Bool { @beat() > 0 and not @is_won() }
 // Returns false, and lets no time pass, for a touch on dry ground or a move after the pond is won.
 pub fn Game.play(edit self, move: Move) -> Bool {
   claim result == (not old @is_won() and old @water().allows(move))
-  claim if result { @moves == old @moves + [move] } else { identical(self, old self) }
+  claim if result { @moves() == old @moves() + [move] } else { identical(self, old self) }
   claim if result { identical(@water(), old @water().after(move)) }
   claim identical(@pond, old @pond)
 
+  // The next remembered move is never refused, and keeps the rest. Any other forgets them all.
+  spec is_redone = old @remembered().first() == move
+  claim if is_redone { result and @line == old @line }
+  claim if result and not is_redone { @remembered().is_empty() }
+
   if @is_won() or not @water().allows(move) { return false }
-  @waters.push(@water().after(move))
-  @moves.push(move)
+  if @remembered().first() != move {
+    next = @water().after(move)
+    @line.truncate(@present)
+    @waters.truncate(@present + 1)
+    @line.push(move)
+    @waters.push(next)
+  }
+
+  @present += 1
   true
 }
 
-// Takes back every move since an earlier beat.
+// Takes back every move since an earlier beat, and remembers them.
 pub fn Game.rewind(edit self, beat: Int) {
   require 0 <= beat <= @beat()
-  claim @moves == old @moves[..beat] and identical(@water(), old @water_at(beat))
-  claim identical(@pond, old @pond)
+  claim @moves() == old @moves()[..beat] and identical(@water(), old @water_at(beat))
+  claim identical(@pond, old @pond) and @line == old @line
 
-  @moves.truncate(beat)
-  @waters.truncate(beat + 1)
+  @present = beat
 }
 
 // What the page says of a game in par is true: it can't be done in fewer.
@@ -92,13 +117,13 @@ pub proof fn par_is_never_beaten(game: Game) {
   require game.is_won()
   claim game.touches() >= game.pond.par()
 
-  no_way_has_fewer_touches(game.waters, game.moves)
+  no_way_has_fewer_touches(game.waters, game.line)
 }
 
 // "You need only wait" is true whenever the bound is 0, and at no other time. A player who waits
 // from then on wins within twice as many beats as the pond is wide.
 pub proof fn waiting_wins_when_no_touch_is_needed(game: Game, beat: Int) {
-  require 0 <= beat <= game.beat() and every move in game.moves[beat..] { move == :wait }
+  require 0 <= beat <= game.beat() and every move in game.moves()[beat..] { move == :wait }
 
   spec water = game.water_at(beat)
   claim if game.is_won() { touches_needed(water) == 0 }
@@ -107,10 +132,10 @@ pub proof fn waiting_wins_when_no_touch_is_needed(game: Game, beat: Int) {
   }
 
   if game.is_won() {
-    no_way_has_fewer_touches(game.waters[beat..], game.moves[beat..])
+    no_way_has_fewer_touches(game.waters[beat..], game.line[beat..])
   }
 
   if touches_needed(water) == 0 and game.beat() - beat >= 2 * water.basin.size {
-    waiting_is_enough(game.waters[beat..], game.moves[beat..])
+    waiting_is_enough(game.waters[beat..game.beat() + 1], game.moves()[beat..])
   }
 }

@@ -21,7 +21,7 @@ pub fn hint_for(game: Game) -> Hint {
   // Keep as many of the player's touches as can still lead to par.
   strayed_at = beats_on_the_way(game)
   for beat in reverse strayed_at + 1..game.beat() {
-    if game.moves[beat - 1] is :touch(_) and next_touch(game, beat) is not none {
+    if game.moves()[beat - 1] is :touch(_) and next_touch(game, beat) is not none {
       return :go_back(beat)
     }
   }
@@ -32,7 +32,7 @@ pub fn hint_for(game: Game) -> Hint {
 // How long the game has followed the way that its pond was built from.
 fn beats_on_the_way(game: Game) -> Int {
   var beat = 0
-  while beat < game.beat() and game.pond.way.get(beat) == game.moves[beat] { beat += 1 }
+  while beat < game.beat() and game.pond.way.get(beat) == game.moves()[beat] { beat += 1 }
   beat
 }
 
@@ -45,7 +45,7 @@ fn next_touch(game: Game, beat: Int) -> Hint? {
   }
 
   var tries = most_tries
-  search(game.water_at(beat), beat, game.pond.par() - touch_count(game.moves[..beat]), edit tries)
+  search(game.water_at(beat), beat, game.pond.par() - touch_count(game.moves()[..beat]), edit tries)
 }
 
 fn search(take water: Water, from: Int, touches_left: Int, edit tries: Int) -> Hint? {

@@ -131,3 +131,15 @@ test "a player who misses a ring and then asks at every beat still finishes in p
 
   expect game.is_won() and game.touches() == game.pond.par()
 }
+
+test "remembered moves count for nothing in a hint" (
+  number: LessonNumber,
+  steps: List<Step>,
+  back: u8,
+) {
+  set_time_limit(120s)
+  var game = Game(lessons[number - 1].pond)
+  take_steps(edit game, steps)
+  game.rewind(Int(back) % (game.beat() + 1))
+  expect hint_for(game) == hint_for(game_after(number, game.moves()))
+}

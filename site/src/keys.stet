@@ -9,6 +9,7 @@ table Action | label: Str                   | keys: Str | repeats_when_held: Boo
   wait       | "Wait a beat"                | "space"   | true
   swap       | "Swap crest and trough"      | "x"       | false
   undo       | "Undo"                       | "z"       | true
+  redo       | "Redo"                       | "y"       | true
   start_over | "Start over"                 | "r"       | false
   hint       | "Hint"                       | "h"       | false
   next       | "Next pond, once it’s still" | "n"       | false
@@ -30,6 +31,7 @@ pub fn press(event: KeyEvent) {
     :wait => play.wait()
     :swap => play.choose(play.finger.opposite())
     :undo => play.undo()
+    :redo => play.redo()
     :start_over => play.start_over()
     :hint => play.ask_for_hint()
     :next => if play.game.is_won() { play.go_on() }

@@ -76,8 +76,15 @@ pub fn go_to(destination: Place) {
   if destination != @place {
     router.push("?pond={destination.key()}")
   } else if @game.is_won() {
-    start_over()
+    start_afresh()
   }
+}
+
+// Unlike Start over, this remembers nothing.
+fn start_afresh() {
+  @game = Game(@game.pond)
+  beat_changed()
+  @motion.cut()
 }
 
 // A seed that's short enough to read out to a friend.
@@ -123,9 +130,14 @@ fn save_score(key: Str, finished: Game) {
 }
 
 pub fn undo() {
-  move = copy @game.moves.last() else return
+  move = copy @game.moves().last() else return
   rewind(@game.beat() - 1)
   @motion.show_undo(@game.water(), move)
+}
+
+pub fn redo() {
+  move = copy @game.remembered().first() else return
+  make(move)
 }
 
 pub fn start_over() { go_back_to(0) }

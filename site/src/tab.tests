@@ -12,10 +12,13 @@ pub fn open_pond(address: Str) -> BrowserTab {
   tab
 }
 
-// Opens a pond at beat 0, whatever game was left there.
+// Opens a pond at beat 0 with an empty line, whatever game was left there.
 pub fn visit_afresh(tab: BrowserTab, address: Str) {
+  for name in tab.stored_keys(:local) {
+    if name.starts_with("game/") { tab.store(:local, name, none) }
+  }
+
   tab.visit(address)
-  tab.press("r")
 }
 
 pub fn choose_pond(tab: BrowserTab, tile: Str) {
