@@ -6,7 +6,7 @@ import ./pond { Pond }
 import ./water { Move }
 
 // A later change has a higher serial number. A clock wouldn't do, since it can be set back.
-data Bookmark { serial: Int, moves: List<Move> }
+data Bookmark { serial: Int, moves: List<Move>, remembered: List<Move> = [] }
 Bookmark is Json { is_saved = true }
 
 // The other games' numbers are read at every move, so this leaves their moves unread.
@@ -14,7 +14,7 @@ data Heading { serial: u32 }
 Heading is Json
 
 pub fn text_for(game: Game, serial: Int) -> Text {
-  json.encode(Bookmark { serial, moves: game.moves() })
+  json.encode(Bookmark { serial, moves: game.moves(), remembered: game.remembered() })
 }
 
 // A game whose number can't be read counts as the oldest.
@@ -30,7 +30,7 @@ pub fn game_from(text: Str?, pond: Pond) -> Game {
 
 fn read_game(text: Str?, pond: Pond) -> Game? {
   bookmark = try json.try_decode<Bookmark>(try text)
-  game = try Game.replay(pond, bookmark.moves)
+  game = try Game.replay(pond, bookmark.moves + bookmark.remembered, bookmark.moves.size)
   if game.is_unfinished() { game } else { none }
 }
 

@@ -27,22 +27,25 @@ pub fn Game.new(take pond: Pond) -> Game {
   Game { waters: [pond.start], pond, line: [], present: 0 }
 }
 
-// The game after these moves, or none if the rules refuse one of them.
-pub fn Game.replay(pond: Pond, moves: [Move]) -> Game? {
-  claim if result is some(game) { identical(game.pond, pond) and game.moves() == moves }
+// The game at a beat of this line, or none if the rules refuse any of the line's moves.
+pub fn Game.replay(pond: Pond, line: [Move], present: Int) -> Game? {
+  require 0 <= present <= line.size
+  claim if result is some(game) {
+    identical(game.pond, pond) and game.line == line and game.beat() == present
+  }
 
-  // Any game comes back from its own pond and moves, with the same water at every beat.
+  // Any game comes back from its own pond, line and beat, with the same water at every beat.
   claim every played: Game {
-    if identical(played.pond, pond) and played.moves() == moves and played.line == moves {
+    if identical(played.pond, pond) and played.line == line and played.beat() == present {
       identical(result, some(played))
     }
   }
 
   var game = Game(pond)
-  for beat, move in moves {
-    invariant identical(game.pond, pond) and game.line == moves[..beat] and game.present == beat
+  for beat, move in line {
+    invariant identical(game.pond, pond) and game.line == line[..beat] and game.present == beat
     invariant every played: Game {
-      if identical(played.pond, pond) and played.line == moves {
+      if identical(played.pond, pond) and played.line == line {
         every earlier in 0..=beat { identical(game.waters[earlier], played.waters[earlier]) }
       }
     }
@@ -50,6 +53,7 @@ pub fn Game.replay(pond: Pond, moves: [Move]) -> Game? {
     if not game.play(move) { return none }
   }
 
+  game.rewind(present)
   game
 }
 
@@ -76,7 +80,7 @@ pub fn Game.is_won(self) -> Bool {
   @water().is_still()
 }
 
-pub fn Game.is_unfinished(self) -> Bool { @beat() > 0 and not @is_won() }
+pub fn Game.is_unfinished(self) -> Bool { not @line.is_empty() and not @is_won() }
 
 // Returns false, and lets no time pass, for a touch on dry ground or a move after the pond is won.
 pub fn Game.play(edit self, move: Move) -> Bool {

@@ -24,7 +24,7 @@ pub fn update(place: Place, game: Game) {
   claim before Storage.set(_, name, value) {
     if value is some(text) {
       name == "game/" + place.key()
-        and game.beat() > 0
+        and not game.line.is_empty()
         and identical(bookmark.game_from(text, game.pond), game)
     }
   }

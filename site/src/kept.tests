@@ -12,7 +12,7 @@ fn score_after_reload(tab: BrowserTab) -> Text {
   score(tab)
 }
 
-test "a game outlasts a reload, and choosing its pond again, until it's started over" {
+test "a game outlasts a reload, and choosing its pond again, and being started over" {
   tab = open_pond("/?pond=3")
   perform(tab, [:wait, :wait, trough(1, 3)])
   expect score(tab) == "4 1 2 3" and score_after_reload(tab) == "4 1 2 3"
@@ -21,7 +21,30 @@ test "a game outlasts a reload, and choosing its pond again, until it's started 
   tab.click("Undo")
   expect score(tab) == "8 0 2 2" and score_after_reload(tab) == "8 0 2 2"
   tab.click("Start over")
-  expect tab.stored_keys(:local).is_empty() and score_after_reload(tab) == "8 0 2 0"
+  expect tab.stored_keys(:local) == ["game/3"] and score_after_reload(tab) == "8 0 2 0"
+  for _ in 0..3 { tab.click("Redo") }
+  expect score(tab) == "4 1 2 3" and tab.is_disabled("Redo")
+}
+
+test "a line that ends in a win earns no score until it's played to its end" {
+  tab = open_pond("/?pond=3")
+  winning = `["wait",{"touch":{"square":{"x":2,"y":2},"wave":"trough"}}]`
+  tab.store(:local, "game/1", `{"serial":1,"moves":["wait"],"remembered":` + winning + "}")
+  tab.visit("/?pond=1")
+  tab.click("Redo")
+  expect score(tab) == "4 0 1 2" and tab.stored_keys(:local) == ["game/1"]
+  tab.click("Redo")
+  expect tab.is_visible("Best: 1 touch") and tab.stored_keys(:local) == ["progress"]
+}
+
+test "R at beat 0 keeps the remembered moves, and doesn't replace another tab's game" {
+  first = open_pond("/?pond=3")
+  wait_beats(first, 1)
+  first.press("r")
+  second = open_pond("/?pond=3")
+  wait_beats(second, 2)
+  first.press("r")
+  expect first.is_enabled("Redo") and score_after_reload(second) == "8 0 2 2"
 }
 
 test "each pond has its own game, and a won game leaves only its score" {
@@ -170,6 +193,18 @@ test "only the 20 games that were changed last are kept, and no score is dropped
   expect tab.is_visible("First Ring. Best 1, par 1")
 }
 
+test "a game at beat 0 that has remembered moves counts among the 20" {
+  tab = open_pond("/?pond=3")
+  wait_beats(tab, 1)
+  for seed in 2..=21 {
+    tab.store(:local, "game/deep-{seed}", json.fill(`{"serial":?,"moves":["wait"]}`, seed))
+  }
+
+  tab.click("Undo")
+  expect tab.stored(:local, "game/deep-2") is none and tab.stored_keys(:local).size == 20
+  expect score_after_reload(tab) == "8 0 2 0" and tab.is_enabled("Redo")
+}
+
 test "a game whose number can't be read is the first to go" {
   tab = open_pond("/?pond=3")
   for seed in 1..=19 {
@@ -192,7 +227,7 @@ test "no game is given up for a score that the browser would refuse anyway" {
 }
 
 // What one tab should have, in the model below.
-data Sitting { pond: Int, moves: List<Move> }
+data Sitting { pond: Int, moves: List<Move> = [], remembered: List<Move> = [] }
 
 fn figures_for(sitting: Sitting) -> Text {
   var game = Game(Place.garden(sitting.pond).pond())
@@ -204,29 +239,36 @@ test "two tabs that wander among two ponds always find the game that was changed
   set_time_limit(180s)
   var dice = random.new(each(1, 2))
   tabs = [open_pond("/?pond=3"), open_pond("/?pond=3")]
-  var sittings = List.filled(2, Sitting { pond: 3, moves: [] })
-  var latest = Map<Int, List<Move>>()
-  for _ in 0..40 {
+  var sittings = List.filled(2, Sitting { pond: 3 })
+  var latest = Map<Int, Sitting>()
+  for _ in 0..45 {
     which = dice.below(2)
     tab = tabs[which]
     edit sitting = sittings[which]
-    before = copy sitting.moves
-    step = dice.below(8)
+    before = copy sitting
+    step = dice.below(9)
     match step {
       0..=3 => {
         move = [Move.wait, :wait, crest(2, 1), trough(2, 3)][step]
         perform(tab, [move])
         sitting.moves.push(move)
+        is_same = sitting.remembered.first() == move
+        if is_same { _ = sitting.remembered.remove(0) } else { sitting.remembered.clear() }
       }
       4 => {
         tab.press("z")
-        _ = sitting.moves.pop()
+        if sitting.moves.pop() is some(move) { sitting.remembered.insert(0, move) }
       }
       5 => {
         tab.press("r")
+        sitting.remembered = sitting.moves + sitting.remembered
         sitting.moves.clear()
       }
-      6 => tab.reload()
+      6 => {
+        tab.press("y")
+        if not sitting.remembered.is_empty() { sitting.moves.push(sitting.remembered.remove(0)) }
+      }
+      7 => tab.reload()
       else => {
         sitting.pond = if sitting.pond == 3 { 4 } else { 3 }
         choose_pond(
@@ -236,12 +278,13 @@ test "two tabs that wander among two ponds always find the game that was changed
       }
     }
 
-    if step >= 6 {
-      sitting.moves = latest.get(sitting.pond) else []
-    } else if sitting.moves != before {
-      latest[sitting.pond] = sitting.moves
+    if step >= 7 {
+      sitting = copy latest.get(sitting.pond) else Sitting { pond: sitting.pond }
+    } else if sitting != before {
+      latest[sitting.pond] = sitting
     }
 
     expect tabs.map(score) == sittings.map(figures_for)
+    expect tab.is_disabled("Redo") == sittings[which].remembered.is_empty()
   }
 }
