@@ -27,8 +27,8 @@ test "text with remembered moves gives its whole line, even one that ends in a w
 test "any unfinished game comes back from its text" (whims: List<Whim>, back: u8) {
   var game = Game(two_rings())
   for whim in whims { _ = game.play(whim.move()) }
-  game.rewind(game.beat() - Int(back) % (game.beat() + 1))
-  if game.is_won() { game.rewind(game.beat() - 1) }
+  game.seek(game.beat() - Int(back) % (game.beat() + 1))
+  if game.is_won() { game.seek(game.beat() - 1) }
   expect game_from(text_for(game, 1), two_rings()) == game
 }
 

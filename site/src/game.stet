@@ -53,7 +53,7 @@ pub fn Game.replay(pond: Pond, line: [Move], present: Int) -> Game? {
     if not game.play(move) { return none }
   }
 
-  game.rewind(present)
+  game.seek(present)
   game
 }
 
@@ -73,6 +73,9 @@ pub fn Game.water_at(self, beat: Int) -> read Water {
 }
 
 pub fn Game.water(self) -> read Water { @waters[@present] }
+
+// The water once the remembered moves have been made too.
+pub fn Game.water_at_end(self) -> read Water { @waters[@line.size] }
 
 pub fn Game.is_won(self) -> Bool {
   claim result == (@water().ripples.size == 0)
@@ -107,13 +110,20 @@ pub fn Game.play(edit self, move: Move) -> Bool {
   true
 }
 
-// Takes back every move since an earlier beat, and remembers them.
-pub fn Game.rewind(edit self, beat: Int) {
-  require 0 <= beat <= @beat()
-  claim @moves() == old @moves()[..beat] and identical(@water(), old @water_at(beat))
-  claim identical(@pond, old @pond) and @line == old @line
+// Going back is undoing. Going forward is redoing, and then waiting, until the pond is still.
+pub fn Game.seek(edit self, beat: Int) {
+  require beat >= 0
+  claim @beat() == beat or (@beat() < beat and @is_won())
+  claim if beat <= old @beat() {
+    @moves() == old @moves()[..beat] and identical(@water(), old @water_at(beat))
+  }
 
-  @present = beat
+  // No move is lost or changed, and all that's added is the waits that it took to get here.
+  claim identical(@pond, old @pond) and @line.size == max(old @line.size, @beat())
+  claim every at in 0..@line.size { @line[at] == (old @line.get(at) else :wait) }
+
+  @present = min(beat, @line.size)
+  while @present < beat and not @is_won() { _ = @play(:wait) }
 }
 
 // What the page says of a game in par is true: it can't be done in fewer.

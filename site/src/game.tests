@@ -25,16 +25,16 @@ test "a touch on the bank takes no time" {
   expect not game.play(crest(0, 0)) and game.beat() == 0
 }
 
-test "rewinding leaves a game as if the later moves were never made, but remembers them" {
+test "going back leaves a game as if the later moves were never made, but remembers them" {
   var game = first_pond_after([:wait, crest(1, 1), trough(3, 2)])
-  game.rewind(1)
+  game.seek(1)
   expect game.moves() == [:wait] and game.water() == first_pond_after([:wait]).water()
   expect game.touches() == 0 and game.remembered() == [crest(1, 1), trough(3, 2)]
 }
 
 test "the same move keeps the rest, a refused one forgets nothing, and any other forgets all" {
   var game = first_pond_after([:wait, crest(1, 1), trough(3, 2)])
-  game.rewind(0)
+  game.seek(0)
   expect game.play(:wait) and not game.play(crest(0, 0))
   expect game.remembered() == [crest(1, 1), trough(3, 2)]
   other = each(Move.wait, trough(1, 1), crest(1, 2), trough(3, 2))
@@ -43,7 +43,7 @@ test "the same move keeps the rest, a refused one forgets nothing, and any other
 
 test "a win that has been taken back isn't a win until it's made again" {
   var game = first_pond_after([:wait, :wait, trough(2, 2)])
-  game.rewind(2)
+  game.seek(2)
   expect not game.is_won()
   expect game.play(trough(2, 2)) and game.is_won()
 }

@@ -39,7 +39,7 @@ test "a good touch is kept, even though it isn't the one that the pond was built
 fn follow_hint(edit game: Game) {
   match hint_for(game) {
     :only_wait => expect game.play(:wait)
-    :go_back(beat) => game.rewind(beat)
+    :go_back(beat) => game.seek(beat)
     :touch_at(touch, beat) => {
       while game.beat() < beat { expect game.play(:wait) }
       expect game.play(:touch(touch))
@@ -140,6 +140,6 @@ test "remembered moves count for nothing in a hint" (
   set_time_limit(120s)
   var game = Game(lessons[number - 1].pond)
   take_steps(edit game, steps)
-  game.rewind(Int(back) % (game.beat() + 1))
+  game.seek(Int(back) % (game.beat() + 1))
   expect hint_for(game) == hint_for(game_after(number, game.moves()))
 }

@@ -150,7 +150,7 @@ fn go_back_to(beat: Int) {
 fn rewind(beat: Int) {
   @requested_hint = none
   if beat == @game.beat() { return }
-  @game.rewind(beat)
+  @game.seek(beat)
   beat_changed()
 }
 

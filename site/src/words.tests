@@ -25,7 +25,7 @@ test "the page says to wait just when waiting would do it, before and after a st
   expect remark(place, game, none).contains("It can’t be done in fewer.")
 
   // The stray touch takes the place of one of the way's moves.
-  game.rewind(Int(stray_beat) % way.size)
+  game.seek(Int(stray_beat) % way.size)
   squares = game.water().basin.squares_of(:water)
   square = squares[Int(stray_square) % squares.size]
   for move in [crest(square.x, square.y)] + way[game.beat() + 1..] {

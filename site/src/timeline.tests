@@ -1,0 +1,100 @@
+import ./helpers { Whim, crest, trough }
+import ./place { LessonNumber, Place }
+import ./pond { Pond }
+
+fn by_hand(pond: Pond, moves: [Move]) -> Game {
+  var game = Game(pond)
+  for move in moves { expect game.play(move) }
+  game
+}
+
+fn garden(number: Int, moves: [Move]) -> Game { by_hand(Place.garden(number).pond(), moves) }
+
+fn waits(count: Int) -> List<Move> { List.filled(count, Move.wait) }
+
+test "the timeline runs 12 beats past the last touch, or to the line's end" {
+  expect last_beat(garden(3, [])) == 12 and last_beat(garden(3, waits(13))) == 13
+  expect last_beat(garden(3, [crest(2, 2)])) == 12
+  expect last_beat(garden(3, waits(2) + [trough(1, 3)])) == 14
+  expect last_beat(garden(3, waits(2) + [trough(1, 3)] + waits(12))) == 15
+}
+
+test "it stops where the pond would be still, whether that's in the line or beyond it" {
+  expect last_beat(garden(3, waits(2) + [trough(1, 3), crest(3, 1)])) == 4
+  var game = garden(6, waits(3) + [trough(2, 2)])
+  expect last_beat(game) == 5 and not game.is_won()
+  game.seek(9)
+  expect game.beat() == 5 and game.is_won() and last_beat(game) == 5
+}
+
+test "the nearest marks leave out the one at the present beat" {
+  var game = garden(4, [:wait, trough(1, 1), :wait, :wait, crest(4, 3)])
+  expect marks_on(game.line) == [Mark { beat: 1, wave: :trough }, Mark { beat: 4, wave: :crest }]
+  (beat, earlier, later) =
+    each<(Int, Int?, Int?)>((0, none, 1), (1, none, 4), (2, 1, 4), (4, 1, none), (5, 4, none))
+  game.seek(beat)
+  expect earlier_mark(game) == earlier and later_mark(game) == later
+}
+
+// The ticket's words, with every position played by hand from the start.
+data Model { pond: Pond, played: List<Move> = [], remembered: List<Move> = [] }
+
+fn Model.make(edit self, move: Move) {
+  var game = by_hand(@pond, @played)
+  if not game.play(move) { return }
+  @played.push(move)
+  if @remembered.first() == move { _ = @remembered.remove(0) } else { @remembered.clear() }
+}
+
+fn Model.choose(edit self, beat: Int) {
+  while @played.size > beat { @remembered.insert(0, @played.remove(@played.size - 1)) }
+  for _ in @played.size..beat { @make(copy @remembered.first() else :wait) }
+}
+
+fn Model.end(self) -> Int {
+  line = @played + @remembered
+  var end = 12
+  for beat, move in line {
+    if move != :wait { end = beat + 12 }
+  }
+
+  var game = by_hand(@pond, line)
+  for _ in line.size..end { _ = game.play(:wait) }
+  game.beat()
+}
+
+// Following the pond's own way is how a generated game gets to be won.
+type Step = make(Whim) | follow_the_way(beats: u8) | choose(beat: u8)
+
+test "any moves and jumps leave what a plain model does" (number: LessonNumber, steps: List<Step>) {
+  set_time_limit(120s)
+  pond = Place.garden(number).pond()
+  var game = Game(pond), model = Model { pond }
+  for step in steps {
+    match step {
+      :make(whim) => {
+        _ = game.play(whim.move())
+        model.make(whim.move())
+      }
+      :follow_the_way(beats) => {
+        game.seek(0)
+        model.choose(0)
+        for move in pond.way[..pond.way.size - Int(beats) % 3] {
+          expect game.play(move)
+          model.make(move)
+        }
+      }
+      :choose(wish) => {
+        (beat, end) = (Int(wish) % (last_beat(game) + 1), last_beat(game))
+        game.seek(beat)
+        model.choose(beat)
+
+        // If the end moved, the timeline would slide under a finger that's dragging along it.
+        expect game.beat() == beat and last_beat(game) == end
+      }
+    }
+
+    expect game.moves() == model.played and game.remembered() == model.remembered
+    expect game.water() == by_hand(pond, model.played).water() and last_beat(game) == model.end()
+  }
+}
