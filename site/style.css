@@ -31,6 +31,7 @@ body, .night {
     "stage heading" auto
     "stage advice" auto
     "stage score" auto
+    "stage timeline" auto
     "stage controls" auto
     "stage ." 1.3fr
     / var(--stage) 21rem;
@@ -105,7 +106,7 @@ body, .night {
   display: grid;
   grid-template-columns: repeat(4, 1fr);
   gap: 0;
-  margin: 0 0 1.5rem;
+  margin: 0 0 1rem;
   padding-block: 0.8rem;
   border-block: 1px solid var(--line);
   text-align: center;
@@ -115,7 +116,7 @@ body, .night {
 .score dd { margin: 0; font: 1.7rem/1.2 var(--serif); font-variant-numeric: lining-nums tabular-nums }
 .score .over { color: #ff9f8a }
 
-.controls { grid-area: controls; display: grid; gap: 0.6rem; touch-action: manipulation }
+.controls { grid-area: controls; display: grid; gap: 0.6rem; margin-top: 0.8rem; touch-action: manipulation }
 .fingers { display: grid; grid-template-columns: 1fr 1fr; gap: 0.6rem }
 .tools { display: grid; grid-template-columns: 1fr 1fr 1.4fr 1.25fr }
 .tools button { gap: 0.3rem; min-height: 2.75rem; padding-inline: 0; color: var(--mist) }
@@ -152,13 +153,14 @@ dialog::backdrop { background: rgb(3 8 14 / 0.7) }
 /* On a tall screen the pond goes in the middle, and its bank runs off the sides. */
 @media (max-aspect-ratio: 1.15), (max-width: 40rem) {
   .night {
-    --stage: min(120vw, max(100dvh - 19.5rem, 20rem));
+    --stage: min(120vw, max(100dvh - 21.75rem, 18rem));
     grid-template:
       "masthead" auto
       "heading" auto
       "stage" 1fr
       "advice" auto
       "score" auto
+      "timeline" auto
       "controls" auto
       / minmax(0, 30rem);
     padding: 0 1rem 0.5rem;
@@ -173,11 +175,12 @@ dialog::backdrop { background: rgb(3 8 14 / 0.7) }
   .masthead { padding-top: 0.4rem }
   .heading h2 { font-size: 1.5rem }
   .advice { min-height: 4.4em; margin: 0; font-size: 1rem; line-height: 1.35 }
-  .score { margin-bottom: 0.6rem; padding-block: 0.3rem }
+  .score { margin-bottom: 0.4rem; padding-block: 0.3rem }
   .score dd { font-size: 1.25rem }
-  .controls { grid-template-columns: 2fr 1.05fr; gap: 0.3rem 0.4rem }
+  .controls { grid-template-columns: 2fr 1.05fr; gap: 0.1rem 0.4rem; margin-top: 0.15rem }
   .fingers { gap: 0.4rem }
+  .finger, .wait, .next, .best { min-height: 2.75rem }
   .finger, .wait { padding-inline: 0.4rem; font-size: 0.95rem }
-  .best { flex-direction: column; gap: 0.1rem; font-size: 0.85rem }
+  .best { flex-direction: column; gap: 0.1rem; font-size: 0.85rem; line-height: 1.1 }
   .tools { grid-column: 1 / -1 }
 }

@@ -90,3 +90,10 @@ with open_pond("3") as tab:
     for code, key, expected in presses:
         tab.press(code, key)
         assert tab.beat() == expected, f"{code} typing {key} left beat {tab.beat()}, not {expected}"
+
+with open_pond("4") as tab:
+    tab.click(".wait", "#square-1-1")
+    tab.evaluate("document.querySelector('[role=slider]').focus()")
+    for code, key, expected in [("Home", "Home", 0), ("KeyY", "н", 1), ("KeyZ", "y", 2)]:
+        tab.press(code, key)
+        assert tab.beat() == expected, f"on the timeline, {code} typing {key} left beat {tab.beat()}"

@@ -7,6 +7,7 @@ import ./keys
 import ./picker { Picker }
 import ./picture { Picture }
 import ./play
+import ./slider { Timeline }
 import ./squares { Squares }
 import ./words
 
@@ -34,6 +35,7 @@ view Page() {
     </div>
     <p class="advice" role="status">{words.remark(play.place, play.game, play.hint)}</p>
     <Score/>
+    <Timeline/>
     <Controls/>
     if @overlay == :picker { <Picker on.close={@overlay = none}/> }
     if @overlay == :help { <Help on.close={@overlay = none}/> }

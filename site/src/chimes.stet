@@ -37,8 +37,6 @@ pub fn sound_last_move(game: Game) {
     :wait => lap(game.beat())
     :touch(touch) => drip(touch, before.canceled_by(touch).size)
   }
-
-  if game.is_won() { moonrise() }
 }
 
 // A wait is a soft lap against the bank.
@@ -61,7 +59,7 @@ fn drip(touch: Touch, canceled: Int) {
   }
 }
 
-fn moonrise() {
+pub fn moonrise() {
   for i, step in [0, 3, 5, 7, 8, 10, 13] {
     play_note(pitch(step), volume: 0.07, seconds: 3.5, delay: 0.55 + 0.14 * F64(i))
   }

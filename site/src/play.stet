@@ -108,7 +108,12 @@ fn make(move: Move) {
   if @game.is_won() or not is_still_good(@requested_hint, move) { @requested_hint = none }
   @motion.show_move(@game.water_at(@game.beat() - 1), move)
   chimes.sound_last_move(@game)
-  if @game.is_won() { save_score(@place.key(), @game) }
+  if @game.is_won() { celebrate() }
+}
+
+fn celebrate() {
+  chimes.moonrise()
+  save_score(@place.key(), @game)
 }
 
 fn beat_changed() {
@@ -131,7 +136,7 @@ fn save_score(key: Str, finished: Game) {
 
 pub fn undo() {
   move = copy @game.moves().last() else return
-  rewind(@game.beat() - 1)
+  seek(@game.beat() - 1)
   @motion.show_undo(@game.water(), move)
 }
 
@@ -140,16 +145,18 @@ pub fn redo() {
   make(move)
 }
 
-pub fn start_over() { go_back_to(0) }
+pub fn start_over() { choose_beat(0) }
 
-fn go_back_to(beat: Int) {
-  rewind(beat)
+// The moves on the way are neither shown nor heard, but a win is a win.
+pub fn choose_beat(beat: Int) {
+  if beat == @game.beat() { return }
+  seek(beat)
   @motion.cut()
+  if @game.is_won() { celebrate() }
 }
 
-fn rewind(beat: Int) {
+fn seek(beat: Int) {
   @requested_hint = none
-  if beat == @game.beat() { return }
   @game.seek(beat)
   beat_changed()
 }
@@ -157,7 +164,7 @@ fn rewind(beat: Int) {
 // If the hint that's showing says to go back, asking again does so.
 pub fn ask_for_hint() {
   if @game.is_won() { return }
-  if @hint is some(:go_back(beat)) { go_back_to(beat) }
+  if @hint is some(:go_back(beat)) { choose_beat(beat) }
   @requested_hint = hint_for(@game)
 }
 

@@ -23,7 +23,7 @@ fn screen_after(tab: BrowserTab, position: Position, steps: fn()) -> Text {
 }
 
 test "a double click on a control or a square does what one click does" {
-  set_time_limit(180s)
+  set_time_limit(300s)
   position = each(Position.all)
   tab = open_pond("/")
   set_up(tab, position)
@@ -37,7 +37,7 @@ test "a double click on a control or a square does what one click does" {
 }
 
 test "holding a key does what one press does" {
-  set_time_limit(180s)
+  set_time_limit(300s)
   position = each(Position.all)
   tab = open_pond("/")
   for key in keys.commands.map(command => Text(command.keys)) + ["enter", "ContextMenu"] {

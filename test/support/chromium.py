@@ -103,9 +103,17 @@ class Tab:
             element = f"document.querySelector({selector!r})"
             assert becomes_true(lambda: self.evaluate(f"!!{element}")), f"there's no {selector}"
             box = self.evaluate(f"{element}.getBoundingClientRect().toJSON()")
-            middle = {"x": box["x"] + box["width"] / 2, "y": box["y"] + box["height"] / 2}
-            for step in ["mousePressed", "mouseReleased"]:
-                self.tell("Input.dispatchMouseEvent", type=step, button="left", clickCount=1, **middle)
+            self.click_along(box, 0.5)
+
+    def click_along(self, box, share):
+        point = {"x": box["x"] + box["width"] * share, "y": box["y"] + box["height"] / 2}
+        for step in ["mousePressed", "mouseReleased"]:
+            self.tell("Input.dispatchMouseEvent", type=step, button="left", clickCount=1, **point)
+
+    def choose_beat(self, beat):
+        slider = "document.querySelector('[role=slider]')"
+        box = self.evaluate(f"{slider}.getBoundingClientRect().toJSON()")
+        self.click_along(box, beat / int(self.evaluate(f"{slider}.ariaValueMax")))
 
     def press(self, code, key, modifiers=0):
         """Presses the key in the position `code`, on a layout where it types `key`."""
