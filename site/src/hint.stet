@@ -20,13 +20,24 @@ pub fn hint_for(game: Game) -> Hint {
 
   // Keep as many of the player's touches as can still lead to par.
   strayed_at = beats_on_the_way(game)
-  for beat in reverse strayed_at + 1..game.beat() {
+  for beat in reverse strayed_at + 1..beats_within_par(game) {
     if game.moves()[beat - 1] is :touch(_) and next_touch(game, beat) is not none {
       return :go_back(beat)
     }
   }
 
   :go_back(strayed_at)
+}
+
+// Nothing leads to par once the player is over it, so a long game needn't be searched past here.
+fn beats_within_par(game: Game) -> Int {
+  var spare = game.pond.par()
+  for beat, move in game.moves() {
+    if move is :touch(_) { spare -= 1 }
+    if spare < 0 { return beat + 1 }
+  }
+
+  game.beat()
 }
 
 // How long the game has followed the way that its pond was built from.

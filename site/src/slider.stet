@@ -1,9 +1,12 @@
 // The timeline, as a slider that chooses the beat.
 import ./play
-import ./timeline { earlier_mark, last_beat, later_mark, marks_on }
+import ./timeline { Mark, earlier_mark, last_beat, later_mark, marks_on }
 
 // With more beats than this, their ticks would run together.
 const most_ticks = 60
+
+// The timeline is about this many pixels wide.
+const spots = 400
 
 live end = last_beat(play.game)
 live reading = "Beat {play.game.beat()} of {@end}"
@@ -37,7 +40,7 @@ pub view Timeline() {
       }
       <span class="stretch remembered" style.width="{percent(play.game.line.size)}%"></span>
       <span class="stretch" style.width="{percent(play.game.beat())}%"></span>
-      for mark in marks_on(play.game.line) key mark.beat {
+      for mark in distinct(marks_on(play.game.line), @end) key mark.beat {
         <span
           class="mark {mark.wave.name}"
           class.remembered={mark.beat >= play.game.beat()}
@@ -47,6 +50,11 @@ pub view Timeline() {
       <span class="thumb" style.left="{percent(play.game.beat())}%"></span>
     </div>
   </div>
+}
+
+// On a long line, marks of one wave land on the same spot, and drawing them all would be slow.
+fn distinct(marks: [Mark], end: Int) -> List<Mark> {
+  Map.of(marks, mark => ((mark.beat * spots / end, mark.wave), mark)).values()
 }
 
 fn percent(beat: Int) -> F64 { 100.0 * F64(beat) / F64(@end) }

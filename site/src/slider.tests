@@ -212,3 +212,11 @@ test "on a phone everything fits, and the timeline stays put, through hints and 
     expect not tab.overflows_horizontally(css("html"))
   }
 }
+
+test "on a long line, a mark is left out only where one of its own wave is drawn" {
+  marks =
+    List.filled_by(100, beat => Mark { beat, wave: if beat == 50 { :trough } else { :crest } })
+  expect distinct(marks, 400) == marks
+  expect distinct(marks + [Mark { beat: 4988, wave: :crest }], 5000).map(mark => mark.beat).sorted()
+    == [12, 24, 37, 49, 50, 62, 74, 87, 99, 4988]
+}
