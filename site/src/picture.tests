@@ -95,15 +95,35 @@ test "reeds are painted on their square" {
   expect reeds.g > reeds.b and water.b > water.g
 }
 
-test "a ripple of height 2 has a badge at its tip" {
+// The colors along a line that runs east.
+fn colors_along(tab: BrowserTab, size: F64, from: F64, to: F64, y: F64) -> List<TestColor> {
+  List.filled_by(9, i => color_at(tab, size, from + (to - from) * F64(i) / 8.0, y))
+}
+
+test "a ripple of height 2 has its height written behind it, and its own shape is unchanged" {
   tab = open_pond("/")
-  perform(tab, [:wait, :wait, crest(2, 2)])
-  wait(400ms)
-  expect is_gold(color_at(tab, 5.0, 3.955, 2.5))
-  tab.click("Start over")
   perform(tab, [crest(2, 2)])
   wait(400ms)
-  expect is_gold(color_at(tab, 5.0, 3.84, 2.5)) and not is_gold(color_at(tab, 5.0, 3.955, 2.5))
+  body = colors_along(tab, 5.0, 3.81, 3.93, 2.5)
+  expect body.all(is_gold) and not colors_along(tab, 5.0, 3.6, 3.64, 2.57).any(is_gold)
+  tab.click("Start over")
+  perform(tab, [:wait, :wait, crest(2, 2)])
+  wait(400ms)
+
+  // That's the foot of the 2.
+  expect colors_along(tab, 5.0, 3.6, 3.64, 2.57).any(is_gold)
+  expect colors_along(tab, 5.0, 3.81, 3.93, 2.5) == body
+}
+
+test "on a phone, a trough over the moon has a bright edge with dark water on both sides" {
+  tab = open_pond("/?pond=14")
+  tab.resize(390, 760)
+  wait(400ms)
+
+  // This one is on row 4, column 4, and is going left.
+  across = colors_along(tab, 7.0, 3.0, 3.16, 3.5)
+  edge = across.find_where(color => color.g > 200 and color.r < 130) else panic("there's no edge")
+  expect across[..edge].any(is_ink) and across[edge..].any(is_ink)
 }
 
 test "a stone under the mouse isn't tinted, and the picture goes on" {

@@ -10,6 +10,10 @@ const crest_rgb = "255 196 92"
 const trough_rgb = "104 222 255"
 const ink = "#071426"
 
+// A height is written this far behind a ripple's tip, so that it doesn't hide which way that
+// points.
+const badge_behind = 0.2
+
 pub fn rgb_of(height: Int) -> Str {
   if height > 0 { crest_rgb } else { trough_rgb }
 }
@@ -17,7 +21,7 @@ pub fn rgb_of(height: Int) -> Str {
 // All the shadows go down first, so that none of them dims a neighbor.
 pub fn paint_ripples(pen: Pen, fronts: [Front]) {
   for front in fronts { in_frame_of(pen, front, () => paint_wake(pen, front)) }
-  for front in fronts { in_frame_of(pen, front, () => paint_crescent(pen, front)) }
+  for front in fronts { in_frame_of(pen, front, () => paint_body(pen, front)) }
   for front in fronts {
     if front.height.abs() > 1 { paint_height(pen, front) }
   }
@@ -33,49 +37,63 @@ fn in_frame_of(pen: Pen, front: Front, draw: fn()) {
 
 fn paint_wake(pen: Pen, front: Front) {
   glow(pen, Point { x: -0.12 * front.bulge }, 0.42, "7 20 42", 0.85)
-  glow(pen, Point { x: -0.04 * front.bulge }, 0.3, rgb_of(front.height), 0.25)
 
   // The faint ring shows which square the ripple is on.
   pen.begin_path()
   pen.arc(-ring_radius * front.bulge, 0, ring_radius - 0.02, 0, tau)
   stroke(pen, 0.014, "rgb({rgb_of(front.height)} / {0.26 * front.bulge})")
-  for (behind, span, strength) in [(0.17, 0.13, 0.8), (0.25, 0.07, 0.5)] {
-    pen.begin_path()
-    add_curve(pen, -behind * front.bulge, span, 0.42 * span * front.bulge)
-    stroke(pen, 0.018, "rgb({rgb_of(front.height)} / {strength})")
+
+  // The moon's pieces are as bright as a ripple, so each has dark water of its own to stand on.
+  trace_body(pen, front)
+  stroke(pen, 0.15, ink)
+  trace_trail(pen, front)
+  stroke(pen, 0.11, ink)
+  if front.height.abs() > 1 {
+    dot(pen, Point { x: -badge_behind * front.bulge }, 0.15, ink)
   }
 }
 
-// A curve whose middle is at `x`, and whose ends trail behind that by `sag`.
-fn add_curve(pen: Pen, x: F64, span: F64, sag: F64) {
-  pen.move_to(x - sag, -span)
-  pen.quadratic_curve_to(x + sag, 0, x - sag, span)
+fn paint_body(pen: Pen, front: Front) {
+  color = "rgb({rgb_of(front.height)})"
+
+  // A taller ripple has its height written where the trail would be.
+  if front.height.abs() == 1 {
+    trace_trail(pen, front)
+    stroke(pen, 0.03, color)
+  }
+
+  trace_body(pen, front)
+  fill(pen, if front.height > 0 { color } else { ink })
+  stroke(pen, 0.042, color)
 }
 
-fn paint_crescent(pen: Pen, front: Front) {
-  span = 0.69 * ring_radius
-  sag = 0.3 * ring_radius * front.bulge
+// Its ends stop short of those of the other ripples on its square.
+fn trace_body(pen: Pen, front: Front) {
+  span = 0.56 * ring_radius
+  sag = 0.27 * ring_radius * front.bulge
   pen.begin_path()
   pen.move_to(-sag, -span)
-  pen.quadratic_curve_to(sag + 0.05, 0, -sag, span)
-  pen.quadratic_curve_to(sag - 0.15, 0, -sag, -span)
+  pen.quadratic_curve_to(sag + 0.15, 0, -sag, span)
+  pen.quadratic_curve_to(sag - 0.125, 0, -sag, -span)
   pen.close_path()
-  stroke(pen, 0.06, "rgb(7 20 42 / 0.5)")
-  fill(pen, if front.height > 0 { "rgb({crest_rgb})" } else { ink })
-  stroke(pen, 0.02, "rgb({rgb_of(front.height)})")
+}
+
+fn trace_trail(pen: Pen, front: Front) {
+  (x, sag) = (-0.165 * front.bulge, 0.035 * front.bulge)
+  pen.begin_path()
+  pen.move_to(x - sag, -0.085)
+  pen.quadratic_curve_to(x + sag, 0, x - sag, 0.085)
 }
 
 fn paint_height(pen: Pen, front: Front) {
-  placed(pen, front.tip, 0.0, () => {
+  placed(pen, front.tip.moved(angle_of(front.direction), -badge_behind * front.bulge), 0.0, () => {
     pen.global_alpha = front.opacity
-    dot(pen, Point {}, 0.13, if front.height > 0 { "rgb({crest_rgb})" } else { ink })
-    stroke(pen, 0.022, if front.height > 0 { ink } else { "rgb({trough_rgb})" })
 
-    // Browsers won't set type as small as a fifth of a unit.
+    // Browsers won't set type as small as a quarter of a unit.
     pen.scale(0.01, 0.01)
-    pen.font = "bold 19px system-ui, sans-serif"
+    pen.font = "bold 23px system-ui, sans-serif"
     pen.text_align = :center
-    pen.fill_style = if front.height > 0 { ink } else { "rgb({trough_rgb})" }
-    pen.fill_text("{front.height.abs()}", 0, 7, max_width: 22)
+    pen.fill_style = "rgb({rgb_of(front.height)})"
+    pen.fill_text("{front.height.abs()}", 0, 8, max_width: 17)
   })
 }
