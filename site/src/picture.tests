@@ -1,6 +1,6 @@
 import test_tabs { BrowserTab, TestColor, css, wait }
 import ./helpers { crest, trough }
-import ./tab { open_pond, perform, score, square, still_first_pond }
+import ./tab { label_of, open_pond, perform, score, square, still_first_pond }
 
 with test_tabs
 
@@ -137,4 +137,26 @@ test "a stone under the mouse isn't tinted, and the picture goes on" {
   tab.hover(square(0, 4))
   wait(400ms)
   expect color_at(tab, 6.0, 0.7, 4.7).b > water.b + 15
+}
+
+fn is_reed_green(color: TestColor) -> Bool { color.g > 220 and color.r < 140 and color.b < 130 }
+
+test "a ripple that's bound for the reeds is narrow and has a green stem, and its label says so" {
+  tab = open_pond("/?pond=7")
+  wait(400ms)
+  expect label_of(tab, 1, 3) == "row 4, column 2: crest going down (bound for the reeds)"
+  expect label_of(tab, 3, 3) == "row 4, column 4: crest going down"
+  expect tab.count(css("[aria-label*='bound for the reeds']")) == 1
+  expect is_gold(color_at(tab, 6.0, 1.5, 3.84)) and is_gold(color_at(tab, 6.0, 3.5, 3.84))
+  expect not is_gold(color_at(tab, 6.0, 1.65, 3.81)) and is_gold(color_at(tab, 6.0, 3.65, 3.81))
+  expect is_reed_green(color_at(tab, 6.0, 1.5, 3.6))
+  expect not is_reed_green(color_at(tab, 6.0, 3.5, 3.6))
+}
+
+test "a trough that's bound for the reeds is still hollow" {
+  tab = open_pond("/?pond=6")
+  perform(tab, [:wait, :wait, :wait, trough(2, 2)])
+  wait(400ms)
+  expect label_of(tab, 2, 1) == "row 2, column 3: trough going up (bound for the reeds)"
+  expect is_ink(color_at(tab, 5.0, 2.5, 1.16)) and is_reed_green(color_at(tab, 5.0, 2.5, 1.4))
 }

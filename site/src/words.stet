@@ -3,7 +3,7 @@ import ./basin { Course, Direction, Square }
 import ./game { Game, par_is_never_beaten }
 import ./garden { lessons }
 import ./hint { Hint }
-import ./lanes { least_touches, touches_needed }
+import ./lanes { is_lasting, least_touches, touches_needed }
 import ./place { Place }
 import ./water { Water }
 
@@ -28,7 +28,8 @@ fn ripple_on(water: Water, course: Course) -> Text? {
   height = try water.ripples.get(course)
   wave = if height > 0 { "crest" } else { "trough" }
   size = if height.abs() > 1 { " of {height.abs()}" } else { "" }
-  "{wave}{size} going {heading(course.direction)}"
+  fate = if is_lasting(water.basin, course) { "" } else { " (bound for the reeds)" }
+  "{wave}{size} going {heading(course.direction)}{fate}"
 }
 
 pub fn title_of(place: Place) -> Text {

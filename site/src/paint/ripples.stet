@@ -1,5 +1,5 @@
 // Paints the ripples. A crest is solid gold and a trough is hollow blue, so shape alone tells them
-// apart.
+// apart. One that lasts is a crescent, and one that's bound for the reeds is an arrowhead.
 import browser
 import math { tau }
 import ../shapes/fronts { Front, ring_radius }
@@ -8,6 +8,7 @@ import ./brush { Pen, dot, fill, glow, placed, stroke }
 
 const crest_rgb = "255 196 92"
 const trough_rgb = "104 222 255"
+const reed_green = "rgb(125 235 110)"
 const ink = "#071426"
 
 // A height is written this far behind a ripple's tip, so that it doesn't hide which way that
@@ -59,7 +60,7 @@ fn paint_body(pen: Pen, front: Front) {
   // A taller ripple has its height written where the trail would be.
   if front.height.abs() == 1 {
     trace_trail(pen, front)
-    stroke(pen, 0.03, color)
+    stroke(pen, 0.034, trail_color(front))
   }
 
   trace_body(pen, front)
@@ -67,8 +68,20 @@ fn paint_body(pen: Pen, front: Front) {
   stroke(pen, 0.042, color)
 }
 
-// Its ends stop short of those of the other ripples on its square.
+fn trail_color(front: Front) -> Text {
+  if front.is_bound_for_reeds { reed_green } else { "rgb({rgb_of(front.height)})" }
+}
+
 fn trace_body(pen: Pen, front: Front) {
+  if front.is_bound_for_reeds { trace_arrowhead(pen, front) } else { trace_crescent(pen, front) }
+}
+
+fn trace_trail(pen: Pen, front: Front) {
+  if front.is_bound_for_reeds { trace_stem(pen, front) } else { trace_echo(pen, front) }
+}
+
+// Its ends stop short of those of the other ripples on its square.
+fn trace_crescent(pen: Pen, front: Front) {
   span = 0.56 * ring_radius
   sag = 0.27 * ring_radius * front.bulge
   pen.begin_path()
@@ -78,11 +91,30 @@ fn trace_body(pen: Pen, front: Front) {
   pen.close_path()
 }
 
-fn trace_trail(pen: Pen, front: Front) {
+fn trace_echo(pen: Pen, front: Front) {
   (x, sag) = (-0.165 * front.bulge, 0.035 * front.bulge)
   pen.begin_path()
   pen.move_to(x - sag, -0.085)
   pen.quadratic_curve_to(x + sag, 0, x - sag, 0.085)
+}
+
+fn trace_arrowhead(pen: Pen, front: Front) {
+  pen.begin_path()
+  pen.move_to(0.11 * front.bulge, 0)
+  for side in [-0.095, 0.095] { pen.line_to(-0.08 * front.bulge, side) }
+  pen.close_path()
+}
+
+// A stem with two pairs of leaves, which ends in the middle of the ripple's square.
+fn trace_stem(pen: Pen, front: Front) {
+  pen.begin_path()
+  pen.move_to(-0.08 * front.bulge, 0)
+  pen.line_to(-ring_radius * front.bulge, 0)
+  for (behind, span) in [(0.13, 0.1), (0.23, 0.06)] {
+    pen.move_to(-(behind + 0.06) * front.bulge, -span)
+    pen.line_to(-behind * front.bulge, 0)
+    pen.line_to(-(behind + 0.06) * front.bulge, span)
+  }
 }
 
 fn paint_height(pen: Pen, front: Front) {
@@ -93,7 +125,7 @@ fn paint_height(pen: Pen, front: Front) {
     pen.scale(0.01, 0.01)
     pen.font = "bold 23px system-ui, sans-serif"
     pen.text_align = :center
-    pen.fill_style = "rgb({rgb_of(front.height)})"
+    pen.fill_style = trail_color(front)
     pen.fill_text("{front.height.abs()}", 0, 8, max_width: 17)
   })
 }

@@ -1,5 +1,6 @@
 // Where each ripple is drawn. A ripple is a quarter of a ring, so four on one square close it.
 import ../basin { Basin, Course, Direction }
+import ../lanes { is_lasting }
 import ../water { Move, Water }
 import ./point { Point, angle_of, center_of, mix, ramp }
 
@@ -11,17 +12,22 @@ pub data Front {
   tip: Point,
   direction: Direction,
   height: Int,
+  is_bound_for_reeds: Bool,
   bulge: F64 = 1.0,
   opacity: F64 = 1.0,
 }
 
 pub fn at_rest(water: Water) -> List<Front> {
-  water.ripples.map((course, height) => resting(course, height))
+  water.ripples.map((course, height) => resting(water.basin, course, height))
 }
 
-pub fn resting(course: Course, height: Int) -> Front {
-  tip = center_of(course.square).moved(angle_of(course.direction), ring_radius)
-  Front { tip, direction: course.direction, height }
+pub fn tip_of(course: Course) -> Point {
+  center_of(course.square).moved(angle_of(course.direction), ring_radius)
+}
+
+fn resting(basin: Basin, course: Course, height: Int) -> Front {
+  is_bound_for_reeds = not is_lasting(basin, course)
+  Front { tip: tip_of(course), direction: course.direction, height, is_bound_for_reeds }
 }
 
 // The ripples partway through a move, as `progress` goes from 0 to 1. Those that a touch sends fade
@@ -46,7 +52,7 @@ pub fn during(before: Water, move: Move, progress: F64) -> List<Front> {
 }
 
 fn traveling(basin: Basin, course: Course, height: Int, progress: F64) -> Front {
-  var front = resting(course, height)
+  var front = resting(basin, course, height)
   var reach = ring_radius + progress
   match basin.onward(course) {
     none => front.opacity = 1.0 - ramp(progress, 0.1, 0.8)

@@ -26,7 +26,7 @@ pub fn Motion.new(unrest: F64) -> Motion { Motion { unrest } }
 pub fn Motion.show_move(edit self, before: Water, move: Move) {
   @beat = Beat { before, move, is_undone: false }
   :touch(touch) = move else return
-  canceled = before.canceled_by(touch).map(course => fronts.resting(course, 0).tip)
+  canceled = before.canceled_by(touch).map(fronts.tip_of)
   @splashes.push(Splash { touch, canceled })
 }
 
