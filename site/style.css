@@ -142,6 +142,7 @@ button.primary:hover { background: white }
 .ring { width: 1.7rem; height: 1.7rem; flex: none; stroke-linejoin: round }
 .ring.crest { fill: var(--crest); stroke: var(--crest) }
 .ring.trough { fill: none; stroke: var(--trough) }
+.ring .stem { fill: none; stroke: #7deb6e; stroke-width: 1.5; stroke-linecap: round }
 
 .moon { width: 1.6rem; height: 1.6rem; flex: none; fill: var(--moonlight) }
 .moon .rim { fill: none; stroke: var(--mist); stroke-opacity: 0.55 }

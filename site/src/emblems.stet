@@ -11,6 +11,14 @@ pub view Ring(wave: Wave) {
   </svg>
 }
 
+// A crest that's bound for the reeds, as the pond shows it.
+pub view Arrowhead() {
+  <svg class="ring crest" viewBox="-12 -12 24 24" aria-hidden="true">
+    <path class="stem" d="M 2 0 H -11 M -3 -4.5 L 0 0 L -3 4.5 M -8 -3 L -5 0 L -8 3"/>
+    <path d="M 11 0 L 2 -4.5 V 4.5 Z"/>
+  </svg>
+}
+
 pub view Moon(phase: Phase) {
   <svg class="moon {phase.name}-moon" viewBox="-12 -12 24 24" aria-hidden="true">
     <circle class="rim" r="10"/>

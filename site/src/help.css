@@ -11,3 +11,9 @@
 
 .rules li > :global(svg) { width: 1.7rem; height: 1.7rem }
 .keys { display: grid; grid-template-columns: 1fr 1fr; gap: 0.3rem 2rem }
+
+/* The rules fit a phone's screen without scrolling. */
+@media (max-width: 40rem) {
+  .rules { gap: 0.6rem; margin-bottom: 0 }
+  .rules li { gap: 0.8rem; font-size: 0.94rem; line-height: 1.28 }
+}
