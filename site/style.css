@@ -154,7 +154,7 @@ dialog::backdrop { background: rgb(3 8 14 / 0.7) }
 /* On a tall screen the pond goes in the middle, and its bank runs off the sides. */
 @media (max-aspect-ratio: 1.15), (max-width: 40rem) {
   .night {
-    --stage: min(120vw, max(100dvh - 21.75rem, 18rem));
+    --stage: min(120vw, max(100dvh - 22rem, 18rem));
     grid-template:
       "masthead" auto
       "heading" auto
@@ -178,7 +178,7 @@ dialog::backdrop { background: rgb(3 8 14 / 0.7) }
   .advice { min-height: 4.4em; margin: 0; font-size: 1rem; line-height: 1.35 }
   .score { margin-bottom: 0.4rem; padding-block: 0.3rem }
   .score dd { font-size: 1.25rem }
-  .controls { grid-template-columns: 2fr 1.05fr; gap: 0.1rem 0.4rem; margin-top: 0.15rem }
+  .controls { grid-template-columns: 2fr 1.05fr; gap: 0.1rem 0.4rem; margin-top: 0.4rem }
   .fingers { gap: 0.4rem }
   .finger, .wait, .next, .best { min-height: 2.75rem }
   .finger, .wait { padding-inline: 0.4rem; font-size: 0.95rem }
