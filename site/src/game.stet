@@ -126,6 +126,24 @@ pub fn Game.seek(edit self, beat: Int) {
   while @present < beat and not @is_won() { _ = @play(:wait) }
 }
 
+// How a beat was reached makes no difference, and nor does what's remembered. So a game that has
+// been back and forth is just like one whose moves were made by hand.
+pub proof fn only_the_moves_played_count(a: Game, b: Game) {
+  require identical(a.pond, b.pond) and a.moves() == b.moves()
+  claim identical(a.water(), b.water()) and a.is_won() == b.is_won()
+  claim a.touches() == b.touches() and a.beat() == b.beat()
+
+  same_water_at(a, b, a.beat())
+}
+
+proof fn same_water_at(a: Game, b: Game, beat: Int) {
+  require identical(a.pond, b.pond) and a.moves() == b.moves() and 0 <= beat <= a.beat()
+  decreases beat
+  claim identical(a.waters[beat], b.waters[beat])
+
+  if beat > 0 { same_water_at(a, b, beat - 1) }
+}
+
 // What the page says of a game in par is true: it can't be done in fewer.
 pub proof fn par_is_never_beaten(game: Game) {
   require game.is_won()
