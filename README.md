@@ -19,7 +19,7 @@ It's written in Stet, whose pages are experimental. It has only been tried in Ch
 
 Gold ripples are crests and hollow blue ones are troughs. Wait until some meet on one square, and
 touch that square with the opposite wave. Waiting is free, and par is the fewest touches that will do.
-A ripple that's drawn as an arrowhead on a green stem is bound for the reeds, and needs no touch.
+A ripple that's drawn as an arrowhead, trailing green, is bound for the reeds, and needs no touch.
 
 | To | Click or tap | Keys |
 |-|-|-|
@@ -95,6 +95,14 @@ second, even one that hasn't begun, and turning it on again brings none of them 
   unchanged, whatever it passes. No ripple appears from nowhere, or leaves the water.
 - A game's water is always what its moves have made of the pond, so nothing else advances time. Going
   back restores the earlier water exactly.
+- Two games of a pond that have played the same moves have the same water, touches and beat, however
+  they got there and whatever they remember.
+- Going to a beat gets there, unless the pond is still first. It loses and changes no move of the line,
+  and adds only the waits that it takes to get there.
+- The next remembered move is never refused, and keeps the rest. Any other move forgets them all, unless
+  it's refused, when it changes nothing.
+- The timeline ends where the rule above says. Each touch of the line has a mark, with its beat and its
+  wave, and nothing else has one. Drawing the marks, and finding the nearest, are only tested.
 - A game is won exactly when no ripple is left. The unrest that the moon's shape is worked out from is
   0 just then, and otherwise at least a quarter, which no frame of its motion goes below.
 - No game is won in fewer touches than par, however long the player waits. The verdict ends "It can't
@@ -106,10 +114,11 @@ second, even one that hasn't begun, and turning it on again brings none of them 
   always reads back as its place.
 - Recording a game keeps the lower score, ignores a game that isn't won, and neither changes nor adds
   a score for any other key.
-- Any game that isn't won reads back from its kept text exactly, with the same water at every beat. No
-  text, however damaged, reads as a game that's won or that's on another pond.
-- Keeping a game writes nothing but that game, under the key that it's given, and only if it's past
-  beat 0 and not won. Neither that nor giving games up touches anything in storage but kept games.
+- Any game that isn't won reads back from its kept text exactly, with its whole line, its present beat
+  and the same water at every beat. No text, however damaged, reads as a game that's won or that's on
+  another pond.
+- Keeping a game writes nothing but that game, under the key that it's given, and only if it isn't won
+  and its line isn't empty. Neither that nor giving games up touches anything in storage but kept games.
   That a game does get kept, and under its own pond's key, is only tested.
 
 The proofs are about those functions, and stop short of the page that calls them and draws their
@@ -129,16 +138,22 @@ compiler.
 - That every seed grows a pond, with the par that its depth promises.
 - That following the hints stills a garden, wild or nightly pond in par, after any play. The exception
   is a player who's over par and need only wait, whom the hints let finish.
+- That remembered moves make no difference to a hint.
 - That the line of advice says "You need only wait" at the right times. It uses the proved bound.
 - That the moon is painted in pieces while there's a ripple, and as one disc soon after the last.
+- That the ripples drawn and described as bound for the reeds are the ones that waiting takes there.
 - That a drawing of a pond is read into the right squares, and which way each direction points.
 - The page itself: its controls, figures, words, drawing and layout, and that it opens the pond in its
   address and saves the score under that key.
+- The timeline's pointer, fingers and keys. It's marked as a slider, but no screen reader has been tried.
+- That the timeline keeps up with a line of 5,000 beats. A jump takes under 30 ms on a desktop machine,
+  even if every beat is a touch. Marks of one wave that would share a pixel are drawn once.
 - That a game is kept after every change and comes back by every route, which 20 are kept, and what
   happens with two tabs, a damaged game or full storage.
 - The notice for a mistyped address. It's marked as an alert, but no screen reader has been tried.
 - The letter keys, on eleven keyboard layouts.
-- That moves make a sound when it's on, and that the page is silent once it's off.
+- That moves make a sound when it's on, that the timeline makes none but a win's, and that the page is
+  silent once it's off.
 - That the picture comes back after the browser's graphics restart, and that the site works in any
   folder of its host.
 
@@ -150,7 +165,7 @@ The program is in site/src. test/ has scripts for what a page test can't do to a
 
 | Files | What they have |
 |-|-|
-| basin, water, pond, game, progress | The rules, with their claims |
+| basin, water, pond, game, timeline, progress | The rules, with their claims |
 | garden, wild, place, lanes, hint | The ponds, their par, and the search behind the hints |
 | proofs/ | Why the lower bound in lanes is true, and when waiting is enough |
 | shapes/ | The geometry of the moon, the ripples and the shore, and their motion |
@@ -165,4 +180,5 @@ moves along one axis and not over a grid, and tooltips, because one line of advi
 is to say. It leaves out toasts, because the notice for a mistyped address has to go when the beat
 changes, and a toast goes by a timer or by hand. Games are kept with plain `Storage`, because one
 `storage.slot` would let a tab or a damaged game lose the others, and `storage.records` isn't read
-until after the pond has opened.
+until after the pond has opened. The timeline isn't range_slider, which has two thumbs, nor the
+browser's own slider, which takes the focus when it's pressed, and with it the arrows from the pond.
