@@ -30,6 +30,7 @@ A ripple that's drawn as an arrowhead, trailing green, is bound for the reeds, a
 | Undo, redo, start over, get a hint, go on | Their buttons | Z, Y, R, H, N |
 | Choose a beat | The timeline, or drag along it | Tab to it, then arrows, Home or End |
 | Go to the touch before or after | Its mark on the timeline | Tab to it, then Page Down or Page Up |
+| Take a touch out of the line | Its mark, then Remove touch | On its mark, Delete or Backspace |
 
 A key that types a letter of a non-Latin alphabet counts as the letter in its position on a US
 keyboard, and so does one that types such an alphabet's own vowel or tone sign, as in Thai. Any other
@@ -61,6 +62,19 @@ none), or to the line's end if that's later. But it stops where the pond would b
   stilling the pond earns a score, and opening a game never does.
 - With the focus on the timeline, Right and Up go forward, and Left and Down go back. The pointer never
   gives it the focus.
+
+Remove touch turns the next remembered move into a wait, and is enabled just when that move is a touch.
+The later moves stay remembered, at their own beats. Its keys work wherever the other shortcuts do.
+
+- It never moves another touch to a different beat or square, or changes its wave.
+- It never changes the moves played, or a best score, even if the new line ends in a win.
+- If the new line stills the pond before its end, it ends there, and the moves past that beat are
+  forgotten. The ticket didn't cover this, but no move can be made on a still pond, and a line with
+  one couldn't be redone or kept.
+- It's silent, and takes no time. The water, the figures, a hint and the notice for a mistyped address
+  all stay. It's a change to the game, so the new line is kept.
+- Undo and Redo don't bring the touch back. Making it again by hand forgets the later moves, as any
+  different move does.
 
 An address always means the same pond, since people share addresses and scores are saved under them.
 So a different generator, or a changed garden pond, needs new addresses. The nightly pond follows the
