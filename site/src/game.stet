@@ -126,6 +126,36 @@ pub fn Game.seek(edit self, beat: Int) {
   while @present < beat and not @is_won() { _ = @play(:wait) }
 }
 
+pub fn Game.is_touch_next(self) -> Bool { @remembered().first() is some(:touch(_)) }
+
+// Turns the next remembered move into a wait. Returns false if that move isn't a touch.
+pub fn Game.remove_touch(edit self) -> Bool {
+  claim result == (old @line.get(@beat()) is some(:touch(_)))
+  claim if result { @line.get(@beat()) == :wait } else { identical(self, old self) }
+
+  // What has been played stays as it is, so there's no win to score.
+  claim identical(@pond, old @pond) and @beat() == old @beat() and @moves() == old @moves()
+  claim identical(@water(), old @water()) and not (result and @is_won())
+
+  // No other move is changed or shifted, and none is lost unless the pond is still before its beat.
+  claim every beat in 0..@line.size { beat == @beat() or old @line.get(beat) == @line[beat] }
+  claim @line.size == old @line.size or @water_at_end().is_still()
+
+  if not @is_touch_next() { return false }
+  now = @present
+  later: List<Move> = @line[now + 1..]
+  _ = @play(:wait)
+  for done, move in later {
+    invariant @present == @line.size == now + 1 + done
+    invariant @water().basin == (old @waters)[@present].basin
+
+    if not @play(move) { break }
+  }
+
+  @present = now
+  true
+}
+
 // How a beat was reached makes no difference, and nor does what's remembered. So a game that has
 // been back and forth is just like one whose moves were made by hand.
 pub proof fn only_the_moves_played_count(a: Game, b: Game) {

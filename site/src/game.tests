@@ -47,3 +47,26 @@ test "a win that has been taken back isn't a win until it's made again" {
   expect not game.is_won()
   expect game.play(trough(2, 2)) and game.is_won()
 }
+
+test "removing a touch leaves a wait, and the later moves make their water without it" {
+  var game = first_pond_after([crest(2, 1), crest(1, 1), :wait, trough(3, 2)])
+  game.seek(1)
+  expect game.remove_touch() and game.moves() == [crest(2, 1)]
+  expect game.remembered() == [:wait, :wait, trough(3, 2)]
+  game.seek(4)
+  expect game == first_pond_after([crest(2, 1), :wait, :wait, trough(3, 2)])
+}
+
+test "nothing is removed if a wait is next, or if nothing is remembered" {
+  var game = first_pond_after([crest(1, 1), :wait, trough(3, 2)])
+  game.seek(each(1, 3))
+  before = copy game
+  expect not game.is_touch_next() and not game.remove_touch() and game == before
+}
+
+test "a line that's stilled early once a touch is removed ends there, and isn't won yet" {
+  var game = first_pond_after([crest(1, 1), :wait, trough(2, 2), :wait, crest(3, 3)])
+  game.seek(0)
+  expect game.remove_touch() and game.line == [:wait, :wait, trough(2, 2)]
+  expect not game.is_won() and game.water_at_end().is_still()
+}

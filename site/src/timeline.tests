@@ -51,6 +51,16 @@ fn Model.choose(edit self, beat: Int) {
   for _ in @played.size..beat { @make(copy @remembered.first() else :wait) }
 }
 
+fn Model.remove_touch(edit self) {
+  if @remembered.first() is not some(:touch(_)) { return }
+  @remembered[0] = :wait
+  for count in 1..@remembered.size {
+    if by_hand(@pond, @played + @remembered[..count]).is_won() {
+      return @remembered.truncate(count)
+    }
+  }
+}
+
 fn Model.end(self) -> Int {
   line = @played + @remembered
   var end = 12
@@ -64,9 +74,12 @@ fn Model.end(self) -> Int {
 }
 
 // Following the pond's own way is how a generated game gets to be won.
-type Step = make(Whim) | follow_the_way(beats: u8) | choose(beat: u8)
+type Step = make(Whim) | follow_the_way(beats: u8) | choose(beat: u8) | remove(mark: u8)
 
-test "any moves and jumps leave what a plain model does" (number: LessonNumber, steps: List<Step>) {
+test "any moves, jumps and removals leave what a plain model does" (
+  number: LessonNumber,
+  steps: List<Step>,
+) {
   set_time_limit(120s)
   pond = Place.garden(number).pond()
   var game = Game(pond), model = Model { pond }
@@ -92,9 +105,39 @@ test "any moves and jumps leave what a plain model does" (number: LessonNumber, 
         // If the end moved, the timeline would slide under a finger that's dragging along it.
         expect game.beat() == beat and last_beat(game) == end
       }
+      :remove(wish) => {
+        if marks_on(game.line).get(Int(wish) % 3) is some(mark) {
+          game.seek(mark.beat)
+          model.choose(mark.beat)
+        }
+
+        _ = game.remove_touch()
+        model.remove_touch()
+      }
     }
 
     expect game.moves() == model.played and game.remembered() == model.remembered
     expect game.water() == by_hand(pond, model.played).water() and last_beat(game) == model.end()
   }
+}
+
+test "removing a stray touch from a pond's way gives the way back, whatever came after it" (
+  number: LessonNumber,
+  wish: u8,
+  extra: u8,
+) {
+  set_time_limit(120s)
+  pond = Place.garden(number).pond()
+  beat = Int(wish) % pond.way.size
+  if pond.way[beat] != :wait { return }
+  stray = pond.way.first_where(move => move != :wait) else panic("the way has no touch")
+  var game = by_hand(pond, pond.way[..beat])
+  for move in [stray] + pond.way[beat + 1..] + List.filled(Int(extra) % 3, stray) {
+    _ = game.play(move)
+  }
+
+  // The stray touch may itself have won the game early.
+  size = min(game.line.size, pond.way.size)
+  game.seek(beat)
+  expect game.remove_touch() and game.line == pond.way[..size]
 }
