@@ -116,6 +116,20 @@ body, .night {
 .score dd { margin: 0; font: 1.7rem/1.2 var(--serif); font-variant-numeric: lining-nums tabular-nums }
 .score .over { color: #ff9f8a }
 
+/* The gap keeps a press that's just past the timeline's end off the button, which can't be undone. */
+.planning { grid-area: timeline; display: grid; grid-template-columns: 1fr 3.5rem; gap: 0.9rem }
+.removal { display: grid; touch-action: manipulation }
+
+.removal button {
+  flex-direction: column;
+  gap: 0.15rem;
+  padding: 0;
+  font-size: 0.72rem;
+  line-height: 1.1;
+  white-space: normal;
+  color: var(--mist);
+}
+
 .controls { grid-area: controls; display: grid; gap: 0.6rem; margin-top: 0.8rem; touch-action: manipulation }
 .fingers { display: grid; grid-template-columns: 1fr 1fr; gap: 0.6rem }
 .tools { display: grid; grid-template-columns: 1fr 1fr 1.4fr 1.25fr }

@@ -1,5 +1,5 @@
 #!/usr/bin/env python3
-"""The timeline is silent, except for a win, and Redo isn't. A page test can't hear them."""
+"""The timeline and Remove touch are silent, except for a win, and Redo isn't. A page test can't hear."""
 
 from support.chromium import open_pond
 from support.listening import sounds, start_listening, stays_silent
@@ -34,7 +34,22 @@ def a_win_on_the_timeline_has_its_chime(tab):
     assert sounds(tab), "the win had no chime"
 
 
-for key, check in [("3", only_moves_by_hand_and_redo_make_a_sound), ("6", a_win_on_the_timeline_has_its_chime)]:
+def removing_a_touch_is_silent_even_if_the_line_then_wins(tab):
+    crest, trough = ".finger:has(.crest)", ".finger:has(.trough)"
+    tab.click(crest, "#square-2-2", ".wait", trough, "#square-1-3", crest, "#square-3-1")
+    tab.choose_beat(0)
+    hush(tab)
+    tab.click(".removal button:enabled")
+    assert stays_silent(tab), "removing the touch made a sound"
+    tab.choose_beat(4)
+    assert sounds(tab), "the win had no chime"
+
+
+for key, check in [
+    ("3", only_moves_by_hand_and_redo_make_a_sound),
+    ("6", a_win_on_the_timeline_has_its_chime),
+    ("3", removing_a_touch_is_silent_even_if_the_line_then_wins),
+]:
     with open_pond(key) as tab:
         start_listening(tab)
         check(tab)

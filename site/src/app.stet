@@ -1,7 +1,7 @@
 import icons { Icon }
 import site
 import ./chimes
-import ./controls { Buttons, Controls, Score }
+import ./controls { Buttons, Controls, RemoveTouch, Score }
 import ./help { Help }
 import ./keys
 import ./picker { Picker }
@@ -35,7 +35,10 @@ view Page() {
     </div>
     <p class="advice" role="status">{words.remark(play.place, play.game, play.hint)}</p>
     <Score/>
-    <Timeline/>
+    <div class="planning">
+      <Timeline/>
+      <RemoveTouch/>
+    </div>
     <Controls/>
     if @overlay == :picker { <Picker on.close={@overlay = none}/> }
     if @overlay == :help { <Help on.close={@overlay = none}/> }

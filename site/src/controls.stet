@@ -30,6 +30,15 @@ pub view Buttons(children: view(), ...div) {
   </div>
 }
 
+pub view RemoveTouch() {
+  <Buttons class="removal">
+    <button class="ghost" disabled={not play.game.is_touch_next()} on.click={play.remove_touch()}>
+      <Icon name={icons.eraser}/>
+      "Remove touch"
+    </button>
+  </Buttons>
+}
+
 pub view Controls() {
   <Buttons class="controls">
     if play.game.is_won() { <Onward/> } else { <Moves/> }

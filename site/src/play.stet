@@ -145,6 +145,11 @@ pub fn redo() {
   make(move)
 }
 
+// The beat doesn't change, so nor does a hint, the notice or the picture.
+pub fn remove_touch() {
+  if @game.remove_touch() { kept.update(@place, @game) }
+}
+
 pub fn start_over() { choose_beat(0) }
 
 // The moves on the way are neither shown nor heard, but a win is a win.

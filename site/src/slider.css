@@ -1,5 +1,4 @@
 .timeline {
-  grid-area: timeline;
   position: relative;
   margin-inline: 0.5rem;
   cursor: pointer;

@@ -5,7 +5,7 @@ import ./timeline { Mark, earlier_mark, last_beat, later_mark, marks_on }
 // With more beats than this, their ticks would run together.
 const most_ticks = 60
 
-// The timeline is about this many pixels wide.
+// The timeline is at most about this many pixels wide.
 const spots = 400
 
 live end = last_beat(play.game)

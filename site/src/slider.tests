@@ -1,42 +1,12 @@
-import test_tabs { BrowserTab, css, open_blank_tab, role }
+import test_tabs { css, open_blank_tab, role }
 import ./helpers { crest, trough }
 import ./place { Place }
 import ./tab {
-  advice, beat, choose_pond, open_pond, perform, score, square, visit_afresh, wait_beats,
+  advice, beat, beats_of, choose, choose_pond, open_pond, perform, score, square, state,
+  visit_afresh, wait_beats, x_of,
 }
 
 with test_tabs
-
-fn number(tab: BrowserTab, attribute: Str) -> Int {
-  tab.attribute("Timeline", attribute)?.to_int() else panic("{attribute} isn't a number")
-}
-
-// The figures, and then what a screen reader says, which must also be what the timeline shows.
-fn state(tab: BrowserTab) -> Text {
-  spoken = tab.attribute("Timeline", "aria-valuetext") else ""
-  expect spoken == "Beat {number(tab, "aria-valuenow")} of {number(tab, "aria-valuemax")}"
-  expect tab.is_visible(spoken)
-  "{score(tab)}, {spoken}"
-}
-
-fn x_of(tab: BrowserTab, beat: Int) -> F64 {
-  tab.bounding_box("Timeline").width * F64(beat) / F64(number(tab, "aria-valuemax"))
-}
-
-fn choose(tab: BrowserTab, beat: Int) {
-  tab.point_at("Timeline", x_of(tab, beat), 30.0)
-  tab.pointer_down()
-  tab.pointer_up()
-}
-
-// The beats that these elements are drawn at.
-fn beats_of(tab: BrowserTab, selector: Str) -> List<Int> {
-  if tab.count(css(selector)) == 0 { return [] }
-  left = tab.bounding_box("Timeline").x
-  tab.bounding_boxes(css(selector)).map(box => {
-    ((box.x + box.width / 2.0 - left) / x_of(tab, 1)).round().to_int() else panic("no width")
-  })
-}
 
 test "the timeline follows the line as it's played, taken back and changed" {
   tab = open_pond("/?pond=3")
