@@ -5,14 +5,16 @@ import ./aim
 import ./basin { Direction }
 import ./play
 
-table Action | label: Str                   | keys: Str | repeats_when_held: Bool {
-  wait       | "Wait a beat"                | "space"   | true
-  swap       | "Swap crest and trough"      | "x"       | false
-  undo       | "Undo"                       | "z"       | true
-  redo       | "Redo"                       | "y"       | true
-  start_over | "Start over"                 | "r"       | false
-  hint       | "Hint"                       | "h"       | false
-  next       | "Next pond, once it’s still" | "n"       | false
+table Action | label: Str                   | keys: Str   | repeats_when_held: Bool {
+  wait       | "Wait a beat"                | "space"     | true
+  swap       | "Swap crest and trough"      | "x"         | false
+  undo       | "Undo"                       | "z"         | true
+  redo       | "Redo"                       | "y"         | true
+  delete     | "Remove touch"               | "delete"    | false
+  backspace  | "Remove touch"               | "backspace" | false
+  start_over | "Start over"                 | "r"         | false
+  hint       | "Hint"                       | "h"         | false
+  next       | "Next pond, once it’s still" | "n"         | false
 }
 
 pub const commands = Action.all.map(id => Command { id, label: id.label, keys: id.keys })
@@ -32,6 +34,7 @@ pub fn press(event: KeyEvent) {
     :swap => play.choose(play.finger.opposite())
     :undo => play.undo()
     :redo => play.redo()
+    :delete | :backspace => play.remove_touch()
     :start_over => play.start_over()
     :hint => play.ask_for_hint()
     :next => if play.game.is_won() { play.go_on() }

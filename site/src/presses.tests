@@ -27,7 +27,7 @@ test "a double click on a control or a square does what one click does" {
   position = each(Position.all)
   tab = open_pond("/")
   set_up(tab, position)
-  for target in tab.texts(css(".controls button:enabled")) + [square(1, 1)] {
+  for target in tab.texts(css(":is(.removal, .controls) button:enabled")) + [square(1, 1)] {
     clicks = if target is "Wait a beat" | "Undo" | "Redo" { 2 } else { 1 }
     expect screen_after(tab, position, () => tab.double_click(target))
       == screen_after(tab, position, () => {

@@ -1,7 +1,7 @@
 // Remove touch, as the page does it. Its rules are tested in game.tests and timeline.tests.
 import test_tabs { BrowserTab, css, role }
 import ./helpers { crest, trough }
-import ./tab { advice, beats_of, choose, open_pond, perform, score, state }
+import ./tab { advice, beats_of, choose, open_pond, perform, score, square, state }
 
 with test_tabs
 
@@ -123,4 +123,67 @@ test "a press just past the timeline's end goes to its end, and removes nothing"
   tab.pointer_down()
   tab.pointer_up()
   expect state(tab).ends_with("Beat 12 of 12") and marks(tab) == ([0], [])
+}
+
+fn open_two_touches() -> BrowserTab {
+  tab = open_pond("/?pond=4")
+  perform(tab, [:wait, trough(1, 1), :wait, :wait, crest(4, 3)])
+  expect score(tab) == "4 2 3 5"
+  tab
+}
+
+test "Delete and Backspace remove a touch from the pond, and the new line is kept" {
+  set_time_limit(120s)
+  tab = open_two_touches()
+  choose(tab, 1)
+  if each("nothing", "a square") == "a square" { tab.focus(square(2, 2)) }
+  tab.press(each("Delete", "Backspace"))
+  expect state(tab) == "12 0 3 1, Beat 1 of 16" and marks(tab) == ([4], [])
+  tab.reload()
+  expect state(tab) == "12 0 3 1, Beat 1 of 16" and marks(tab) == ([4], [])
+  choose(tab, 4)
+  tab.click("Redo")
+  expect score(tab) == "8 1 3 5"
+}
+
+test "on the timeline, they remove a touch only at its mark" {
+  set_time_limit(120s)
+  key = each("Backspace", "Delete")
+  tab = open_two_touches()
+  tab.press_in(square(2, 2), "tab")
+  for pressed in ["left", "left", key] { tab.press(pressed) }
+  expect state(tab) == "8 1 3 3, Beat 3 of 16" and marks(tab) == ([4], [1])
+  for pressed in ["PageUp", key] { tab.press(pressed) }
+  expect state(tab) == "8 1 3 4, Beat 4 of 13" and marks(tab) == ([], [1])
+  expect tab.is_focused("Timeline")
+}
+
+test "with no touch to remove, the keys don't replace another tab's game" {
+  first = open_pond("/?pond=3")
+  first.press("space")
+  second = open_pond("/?pond=3")
+  second.press("space")
+  for key in ["Delete", "Backspace"] { first.press(key) }
+  first.reload()
+  expect score(first) == "8 0 2 2"
+}
+
+test "the keys remove nothing with Ctrl or Alt, or through a dialog" {
+  tab = open_two_touches()
+  choose(tab, 1)
+  for key in ["ctrl+Backspace", "alt+Delete"] { tab.press(key) }
+  tab.click("How to play")
+  for key in ["Delete", "Backspace", "escape"] { tab.press(key) }
+  expect marks(tab) == ([4], [1])
+}
+
+test "Space presses the button once it's been tabbed to, and then waits" {
+  tab = open_two_touches()
+  choose(tab, 1)
+  tab.press_in("Timeline", "tab")
+  expect tab.is_focused("Remove touch")
+  tab.press("space")
+  expect score(tab) == "12 0 3 1" and marks(tab) == ([4], [])
+  tab.press("space")
+  expect score(tab) == "12 0 3 2" and marks(tab) == ([4], [])
 }
