@@ -12,6 +12,9 @@ BEATS = 5000
 # This allows for a slow and busy machine. The times are printed, to compare by hand.
 SLOWEST_MS = 250
 
+# A removal works out the water again for every later beat.
+SLOWEST_REMOVAL_MS = 1000
+
 
 def touches(count):
     dice = random.Random(1)
@@ -44,6 +47,23 @@ def time_key(tab, key):
     )
 
 
+def time_removal(tab, key):
+    """How long it takes to remove the next touch. It then goes on a beat, to the one after."""
+    kept = f"JSON.parse(localStorage['game/{key}']).remembered"
+    before = tab.evaluate(kept)
+    elapsed = tab.evaluate(
+        """(async () => {
+          const start = performance.now()
+          document.querySelector('.removal button').click()
+          await new Promise(requestAnimationFrame)
+          return performance.now() - start
+        })()"""
+    )
+    assert tab.evaluate(kept) == ["wait"] + before[1:] != before, "the wrong line was kept"
+    tab.press("KeyY", "y")
+    return elapsed
+
+
 with open_pond("2") as tab:
     for seed in range(18):
         keep(tab, f"deep-{seed}", ["wait"] * BEATS)
@@ -61,3 +81,7 @@ with open_pond("2") as tab:
                 assert slower < SLOWEST_MS
             tab.choose_beat(0)
             assert tab.beat() == 0, f"a click on the timeline's start gave beat {tab.beat()}"
+            if name == "touches":
+                times = [time_removal(tab, key) for _ in range(3)]
+                print(f"pond {key}, removing a touch: {statistics.median(times):.0f} ms")
+                assert statistics.median(times) < SLOWEST_REMOVAL_MS
