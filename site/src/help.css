@@ -14,6 +14,6 @@
 
 /* The rules fit a phone's screen without scrolling. */
 @media (max-width: 40rem) {
-  .rules { gap: 0.6rem; margin-bottom: 0 }
-  .rules li { gap: 0.8rem; font-size: 0.94rem; line-height: 1.28 }
+  .rules { gap: 0.5rem; margin: 0.5rem -0.5rem 0 }
+  .rules li { gap: 0.6rem; font-size: 0.94rem; line-height: 1.28 }
 }

@@ -40,6 +40,10 @@ pub view Help(on.close) {
         <Icon name={icons.git_commit_horizontal}/>
         "Click or drag along the timeline to go back or look ahead. Your crests are marked above it and your troughs below, solid if they’re played and hollow if they’re remembered."
       </li>
+      <li>
+        <Icon name={icons.eraser}/>
+        "On a mark, Remove touch (Delete or Backspace) turns that touch into a wait, for good. Later moves keep their beats."
+      </li>
     </ul>
     <div class="wide-only">
       <h3>"Keys"</h3>
