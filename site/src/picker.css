@@ -21,6 +21,6 @@
 
 @media (max-width: 34rem) {
   .garden { grid-template-columns: repeat(3, 1fr) }
-  .tile { grid-template-rows: 1.1rem minmax(2.2em, 1fr) auto; gap: 0; padding-block: 0.45rem 0.3rem; font-size: 0.85rem }
+  .tile { grid-template-rows: 1.1rem 1fr auto; gap: 0.25rem; padding-block: 0.45rem 0.3rem; font-size: 0.85rem }
   .tile > :global(svg) { width: 1.1rem; height: 1.1rem }
 }
