@@ -115,6 +115,10 @@ second, even one that hasn't begun, and turning it on again brings none of them 
   and adds only the waits that it takes to get there.
 - The next remembered move is never refused, and keeps the rest. Any other move forgets them all, unless
   it's refused, when it changes nothing.
+- A touch is removed just when it's the next remembered move, and a wait takes its place. The beat, the
+  water and the moves played stay the same. Every other move keeps its beat, square and wave, and none
+  is lost unless the pond would be still before it. Removing one saves no score, and writes nothing in
+  storage but kept games.
 - The timeline ends where the rule above says. Each touch of the line has a mark, with its beat and its
   wave, and nothing else has one. Drawing the marks, and finding the nearest, are only tested.
 - A game is won exactly when no ripple is left. The unrest that the moon's shape is worked out from is
@@ -160,8 +164,11 @@ compiler.
 - The page itself: its controls, figures, words, drawing and layout, and that it opens the pond in its
   address and saves the score under that key.
 - The timeline's pointer, fingers and keys. It's marked as a slider, but no screen reader has been tried.
+- Remove touch's button and keys, that it's silent, that a hint and the notice stay, and that the new
+  line is kept.
 - That the timeline keeps up with a line of 5,000 beats. A jump takes under 30 ms on a desktop machine,
-  even if every beat is a touch. Marks of one wave that would share a pixel are drawn once.
+  even if every beat is a touch, and removing the first touch takes about a tenth of a second. Marks of
+  one wave that would share a pixel are drawn once.
 - That a game is kept after every change and comes back by every route, which 20 are kept, and what
   happens with two tabs, a damaged game or full storage.
 - The notice for a mistyped address. It's marked as an alert, but no screen reader has been tried.

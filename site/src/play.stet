@@ -147,6 +147,10 @@ pub fn redo() {
 
 // The beat doesn't change, so nor does a hint, the notice or the picture.
 pub fn remove_touch() {
+  // No score is recorded, and all that's written is a kept game.
+  claim save_score never called
+  claim before Storage.set(_, name, _) { name.starts_with("game/") }
+
   if @game.remove_touch() { kept.update(@place, @game) }
 }
 
