@@ -100,7 +100,9 @@ dialog, unless it's won, when it starts afresh with an empty line.
 With sound off, the page is silent. Turning it off, in any tab, ends every note within a tenth of a
 second, even one that hasn't begun, and turning it on again brings none of them back.
 
-**Proved,** for every pond and every move:
+**Proved,** for every pond and every move. The proofs cover the rules below, but don't rule out a crash
+or a search that never ends. The page that takes your presses, applies the rules and shows the result
+is only tested.
 
 - A touch adds 1 or -1 to the four directions of its square, and changes nothing else. Ripples that
   share a square and a direction are one ripple, with a whole-number height, which is gone at 0.
@@ -117,35 +119,31 @@ second, even one that hasn't begun, and turning it on again brings none of them 
   it's refused, when it changes nothing.
 - A touch is removed just when it's the next remembered move, and a wait takes its place. The beat, the
   water and the moves played stay the same. Every other move keeps its beat, square and wave, and none
-  is lost unless the pond would be still before it. Removing one saves no score, and writes nothing in
-  storage but kept games.
+  is lost unless the pond would be still before it. Removing one never saves or changes a score.
 - The timeline ends where the rule above says. Each touch of the line has a mark, with its beat and its
-  wave, and nothing else has one. Drawing the marks, and finding the nearest, are only tested.
-- A game is won exactly when no ripple is left. The unrest that the moon's shape is worked out from is
-  0 just then, and otherwise at least a quarter, which no frame of its motion goes below.
+  wave, and nothing else has one. Finding the nearest mark is only tested.
+- A game is won exactly when no ripple is left. Until then, the number that says how broken to draw the
+  moon stays at a quarter or more, where 0 is a whole moon. Only a win lets it fall to 0.
 - No game is won in fewer touches than par, however long the player waits. The verdict ends "It can't
   be done in fewer" just when the game took par. lanes.stet explains the lower bound behind this.
 - A hint says only to wait just when waiting would win. Waiting then wins within twice as many beats
-  as the pond is wide. No hint asks for a touch in the past, or goes back to a beat that hasn't been.
-  That a hint's touch is a good one is only tested.
-- No two places have the same key, which is what goes in an address and names a score, and a key
-  always reads back as its place.
-- Recording a game keeps the lower score, ignores a game that isn't won, and neither changes nor adds
-  a score for any other key.
-- Any game that isn't won reads back from its kept text exactly, with its whole line, its present beat
-  and the same water at every beat. No text, however damaged, reads as a game that's won or that's on
-  another pond.
-- Keeping a game writes nothing but that game, under the key that it's given, and only if it isn't won
-  and its line isn't empty. Neither that nor giving games up touches anything in storage but kept games.
-  That a game does get kept, and under its own pond's key, is only tested.
-
-The proofs are about those functions, and stop short of the page that calls them and draws their
-answers. They cover calls that return, so they don't rule out a panic or a search that never ends.
+  as the pond is wide. When it's given, a hint never asks for a touch in the past, or to go back to a
+  later beat. That its touch, or the beat that it goes back to, leads to par is only tested.
+- Each pond has a name of its own, such as `3` or `deep-4127`, for its address and its score. A name
+  always leads back to the same garden number, date, or depth and seed.
+- A win sets the pond's best score to the lower of the old one and the touches used. A game that isn't
+  won sets no score, and no other pond's score is added or changed.
+- An unfinished game that's saved reads back exactly, with its whole line, its present beat and the same
+  water at every beat. A damaged one never opens as won, or with a move that the rules refuse. But if
+  the damage leaves other legal moves, it goes unnoticed, and the pond opens with those.
+- Keeping a game saves only that game, and only if it isn't won and its line isn't empty. Keeping games
+  and giving them up never touch a score or the sound setting. That a game does get kept, under its own
+  pond's name, and that other ponds' games aren't deleted too soon, is only tested.
 
 **Checked each time that a pond is built:** it starts with ripples, playing its own touches stills it,
-and their number equals the lower bound. It's proved that no pond can be built without passing those
-checks, but the loop that plays the touches is only tested. The garden's ponds are built by the
-compiler.
+and there are only as many of them as any win needs. It's proved that no pond can be built without
+passing those checks, but the loop that plays the touches is only tested. The garden's ponds are built
+by the compiler.
 
 **Only tested:**
 
