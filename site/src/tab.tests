@@ -12,6 +12,16 @@ pub fn open_pond(address: Str) -> BrowserTab {
   tab
 }
 
+pub fn open_on_phone(address: Str) -> BrowserTab {
+  tab = open_blank_tab()
+  tab.add_touch_screen()
+  tab.set_frame_rate(5)
+  tab.set_reduced_motion(true)
+  tab.resize(390, 760)
+  tab.visit(address)
+  tab
+}
+
 // Opens a pond at beat 0 with an empty line, whatever game was left there.
 pub fn visit_afresh(tab: BrowserTab, address: Str) {
   for name in tab.stored_keys(:local) {
