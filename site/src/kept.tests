@@ -135,6 +135,15 @@ test "tabs on the same pond play on undisturbed, and the latest change is kept" 
   expect score_after_reload(first) == "8 0 2 1"
 }
 
+test "choosing a won pond starts it afresh, but leaves the game that another tab has there" {
+  first = open_pond("/?pond=1")
+  still_first_pond(first)
+  second = open_pond("/?pond=1")
+  wait_beats(second, 2)
+  choose_pond(first, "First Ring. Best 1, par 1")
+  expect score(first) == "4 0 1 0" and score_after_reload(second) == "4 0 1 2"
+}
+
 test "a damaged game opens at beat 0 and earns no score, and other games are unharmed" {
   tab = open_pond("/?pond=4")
   wait_beats(tab, 1)

@@ -65,6 +65,9 @@ task reopen_on_return {
 }
 
 fn begin(new_place: Place) {
+  // Opening a pond never changes the game that was left there.
+  claim Storage.set never called
+
   @place = new_place
   @game = kept.game_at(new_place)
   @is_stand_in = false
@@ -73,6 +76,9 @@ fn begin(new_place: Place) {
 }
 
 pub fn go_to(destination: Place) {
+  // Choosing a pond never changes the game that was left there.
+  claim Storage.set never called
+
   if destination != @place {
     router.push("?pond={destination.key()}")
   } else if @game.is_won() {

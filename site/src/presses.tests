@@ -1,7 +1,8 @@
 // In play, a double click or a held key is one press, except that Wait, Undo and Redo count each.
-import test_tabs { BrowserTab, css }
+import test_tabs { BoundingBox, BrowserTab, css, role, wait }
 import ./keys
-import ./tab { hold, open_pond, square, visit_afresh }
+import ./helpers { crest }
+import ./tab { hold, open_on_phone, open_pond, perform, square, visit_afresh }
 
 with test_tabs
 
@@ -46,4 +47,68 @@ test "holding a key does what one press does" {
       for _ in 0..presses { tab.press(key) }
     })
   }
+}
+
+type Pointer = mouse | finger
+
+fn open_for(pointer: Pointer, address: Str) -> BrowserTab {
+  if pointer == :finger { return open_on_phone(address) }
+  tab = open_pond(address)
+  tab.resize(1366, 650)
+  tab
+}
+
+// Presses a point of the window, whatever is there.
+fn press_at(tab: BrowserTab, pointer: Pointer, x: F64, y: F64) {
+  top = if tab.count(role(:dialog)) == 1 { role(:dialog) } else { css("html") }
+  box = tab.bounding_box(top)
+  if pointer == :finger {
+    tab.finger_down(top, x - box.x, y - box.y)
+    tab.finger_up()
+  } else {
+    tab.point_at(top, x - box.x, y - box.y)
+    tab.pointer_down()
+    tab.pointer_up()
+  }
+}
+
+fn middle(box: BoundingBox) -> (F64, F64) { (box.x + box.width / 2.0, box.y + box.height / 2.0) }
+
+// All that a press could change.
+fn everything(tab: BrowserTab) -> List<Text?> {
+  tab.stored_keys(:local).map(name => tab.stored(:local, name))
+    + [tab.address(), tab.screen(), tab.texts(css("[aria-pressed=true]")).join("")]
+}
+
+// This finds the controls on the page, so one that's added later is tried too.
+test "a double click or tap that closes a dialog is one press, whatever lies under it" {
+  set_time_limit(300s)
+  pointer = each(Pointer.all)
+  opener = each("Ponds", "How to play")
+  tab = open_for(pointer, "/?pond=3")
+  perform(tab, [:wait, crest(2, 1)])
+  tab.click("Undo")  // Now every button is enabled.
+
+  // A finger doesn't come down twice on the very same spot.
+  drift = if pointer == :finger { 15.0 } else { 1.0 }
+  var closings = 0
+  for box in tab.bounding_boxes(
+    css("button, .tick:nth-child(4n), [id^=square-0], [id^=square-4]")
+  ) {
+    (x, y) = middle(box)
+    wait(1s)
+    if tab.address() != "/?pond=3" { tab.visit("/?pond=3") }
+    if tab.count(role(:dialog)) == 0 { tab.click(opener) }
+    wait(1s)
+    press_at(tab, pointer, x, y - drift)
+    wait(150ms)
+    if tab.count(role(:dialog)) == 1 { continue }
+
+    closings += 1
+    after_one_press = everything(tab)
+    press_at(tab, pointer, x, y)
+    expect (x, y, everything(tab)) == (x, y, after_one_press)
+  }
+
+  expect closings > 0
 }
