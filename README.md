@@ -45,6 +45,10 @@ nothing. In play, a double click or a held key is one press, except that Wait, U
 timeline's keys count each. A hint's search waits at most 8 beats for a touch, so it may say to go back
 where a longer wait would still make par.
 
+A double click or tap that closes a dialog is one press, whatever the dialog had covered. So for half a
+second, a press does nothing if it's within 10 pixels of that click, or 50 for a finger or a pen. A press
+anywhere else counts, and so does a key.
+
 Undo, Start over and a hint's Go back remember the moves that they take back. A game's *line* is its
 moves played, and then those remembered. Redo makes the next remembered move just as if by hand. Making
 that move by hand keeps the rest, any other move forgets them all, and a refused move forgets nothing.
@@ -91,7 +95,7 @@ dialog, unless it's won, when it starts afresh with an empty line.
 - A game that's won or has an empty line isn't kept, and nor are any but the 20 that were changed last.
   A won game is kept again once the player goes back.
 - Tabs never disturb each other's play. On the same pond, the latest change is the one that's kept.
-  Opening a pond isn't a change, and nor is R at beat 0.
+  Opening or choosing a pond isn't a change, even when that starts it afresh, and nor is R at beat 0.
 - Keeping games never loses, changes or earns a best score. If a score has no room to be saved, the
   oldest games are given up until it has.
 - If storage is full, play goes on. A game that couldn't be kept opens at beat 0, and not at some

@@ -2,6 +2,7 @@ import icons { Icon }
 import site
 import ./chimes
 import ./controls { Buttons, Controls, RemoveTouch, Score }
+import ./double_press
 import ./help { Help }
 import ./keys
 import ./picker { Picker }

@@ -86,10 +86,9 @@ pub fn go_to(destination: Place) {
   }
 }
 
-// Unlike Start over, this remembers nothing.
+// Unlike Start over, this remembers nothing. A won game isn't kept, so there's none to discard.
 fn start_afresh() {
   @game = Game(@game.pond)
-  beat_changed()
   @motion.cut()
 }
 

@@ -2,7 +2,7 @@
 import test_tabs { BoundingBox, BrowserTab, css, role, wait }
 import ./keys
 import ./helpers { crest }
-import ./tab { hold, open_on_phone, open_pond, perform, square, visit_afresh }
+import ./tab { beat, hold, open_on_phone, open_pond, perform, square, visit_afresh }
 
 with test_tabs
 
@@ -111,4 +111,37 @@ test "a double click or tap that closes a dialog is one press, whatever lies und
   }
 
   expect closings > 0
+}
+
+// Returns the point that was pressed.
+fn close_ponds_over(tab: BrowserTab, pointer: Pointer, button: Str) -> (F64, F64) {
+  (x, y) = middle(tab.bounding_box(button))
+  tab.click("Ponds")
+  wait(1s)
+  press_at(tab, pointer, x, y)
+  expect tab.count(role(:dialog)) == 0
+  (x, y)
+}
+
+test "just after a dialog closes, a press elsewhere counts, and so does a key" {
+  pointer = each(Pointer.all)
+  tab = open_for(pointer, "/?pond=3")
+  (x, y) = close_ponds_over(tab, pointer, "Turn sound off")
+  press_at(tab, pointer, x, y)
+  tab.press_in("Wait a beat", "enter")
+  expect beat(tab) == 1 and tab.is_visible("Turn sound off")
+  (wait_x, wait_y) = middle(tab.bounding_box("Wait a beat"))
+  for _ in 0..2 { press_at(tab, pointer, wait_x, wait_y) }
+  expect beat(tab) == 3
+}
+
+test "a press in the same place soon counts again, however many came before" {
+  pointer = each(Pointer.all)
+  tab = open_for(pointer, "/?pond=3")
+  (x, y) = close_ponds_over(tab, pointer, "Turn sound off")
+  for label in ["Turn sound off", "Turn sound off", "Turn sound on"] {
+    wait(240ms)
+    press_at(tab, pointer, x, y)
+    expect tab.is_visible(label)
+  }
 }
