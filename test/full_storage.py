@@ -35,3 +35,18 @@ with open_pond("1") as tab:
     for key, expected in [("4", 0), ("3", 1), ("2", 1)]:
         tab.visit_pond(key)
         assert tab.beat() == expected, f"pond {key} opened at beat {tab.beat()}"
+
+with open_pond("4") as tab:
+    others = [f"game/chess-{number}" for number in [1, 2, 3]]
+    for name in others:
+        tab.evaluate(f"localStorage[{name!r}] = 'e4 e5'")
+    tab.click(".wait")
+    tab.visit_pond("1")
+    fill_storage(tab)
+    tab.still_first_pond()
+    for name in others:
+        assert tab.evaluate(f"localStorage[{name!r}]") == "e4 e5", f"{name} was given up for a score"
+
+    tab.visit_pond("4")
+    assert tab.beat() == 0, f"pond 4 opened at beat {tab.beat()}"
+    tab.click(".menu button", "[aria-label='First Ring. Best 1, par 1']")

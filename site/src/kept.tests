@@ -202,6 +202,15 @@ test "only the 20 games that were changed last are kept, and no score is dropped
   expect tab.is_visible("First Ring. Best 1, par 1")
 }
 
+test "another page's saves are left alone, and don't count among the 20" {
+  set_time_limit(180s)
+  tab = open_pond("/")
+  for number in 1..=25 { tab.store(:local, "game/chess-{number}", "e4 e5") }
+  for seed in 1..=21 { wait_on_shallow_pond(tab, seed) }
+  for number in 1..=25 { expect tab.stored(:local, "game/chess-{number}") == "e4 e5" }
+  expect [1, 2, 21].map(seed => beat_on(tab, "shallow-{seed}")) == [0, 1, 1]
+}
+
 test "a game at beat 0 that has remembered moves counts among the 20" {
   tab = open_pond("/?pond=3")
   wait_beats(tab, 1)
