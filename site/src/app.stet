@@ -4,6 +4,7 @@ import ./chimes
 import ./controls { Buttons, Controls, RemoveTouch, Score }
 import ./double_press
 import ./help { Help }
+import ./kept
 import ./keys
 import ./picker { Picker }
 import ./picture { Picture }
@@ -13,6 +14,10 @@ import ./squares { Squares }
 import ./words
 
 const config = site.Config { base: "./" }
+
+// Other pages share the host's storage, so only these write to it. The first two claim that they
+// touch only a pond's game, and the others each save one slot.
+claim never uses Storage.set except [kept.update, kept.give_up_oldest, play.save_score, chimes.toggle]
 
 type Overlay = picker | help
 

@@ -10,6 +10,10 @@ const prefix = "game/"
 type Entry { name: Text, serial: Int }
   claim @name.starts_with(prefix)
 
+spec fn names_a_game(name: Str) -> Bool {
+  any place: Place { name == "game/" + place.key() }
+}
+
 fn name_for(place: Place) -> Text { prefix + place.key() }
 
 pub fn game_at(place: Place) -> Game {
@@ -17,8 +21,8 @@ pub fn game_at(place: Place) -> Game {
 }
 
 pub fn update(place: Place, game: Game) {
-  // Nothing but a game's entry is touched, so no score is.
-  claim before Storage.set(_, name, _) { name.starts_with("game/") }
+  // Nothing but a game's entry is touched, so no score is, nor another page's save.
+  claim before Storage.set(_, name, _) { names_a_game(name) }
 
   // All that's written is this game, under its own pond, and only if it's under way.
   claim before Storage.set(_, name, value) {
@@ -42,7 +46,7 @@ pub fn update(place: Place, game: Game) {
 
 // Returns false if that can't make any room.
 pub fn give_up_oldest() -> Bool {
-  claim before Storage.set(_, name, _) { name.starts_with("game/") }
+  claim before Storage.set(_, name, _) { names_a_game(name) }
 
   oldest = newest_first().last() else return false
 

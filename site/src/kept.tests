@@ -211,6 +211,37 @@ test "another page's saves are left alone, and don't count among the 20" {
   expect [1, 2, 21].map(seed => beat_on(tab, "shallow-{seed}")) == [0, 1, 1]
 }
 
+// An address may spell a pond in some of these ways, but the game never saves under one.
+test "names that are only like the game's own are never counted, changed or deleted" {
+  set_time_limit(120s)
+  tab = open_pond("/?pond=1")
+  near_misses: List<Text> = [
+    "", "0", "16", "03", "+3", "3 ", "3/moves", "3.unread", "deep", "deep-", "deep-041",
+  ] + ["deep-+41", "deep--0", "Deep-41", "deep-4294967296", "2027-1-9", "2027-02-30", "game/3"]
+  others: List<Text> =
+    near_misses.map(key => "game/{key}") + ["game", "Game/3", "games/3", "3", "progress/3"]
+
+  // They'd pass for the oldest games, or the newest.
+  text = each("e4 e5", `{"serial":99,"moves":["wait"]}`)
+  for name in others { tab.store(:local, name, text) }
+  games: List<Text> = ["game/15", "game/2027-01-09", "game/bottomless-4294967295"]
+    + List.filled_by(17, seed => "game/deep-{seed}")
+  for i, name in games {
+    tab.store(:local, name, json.fill(`{"serial":?,"moves":["wait"]}`, i + 1))
+  }
+
+  for name in ["progress", "is_sound_on"] { tab.store(:local, name, "damaged") }
+
+  tab.click("Turn sound off")
+  still_first_pond(tab)
+  for name in others {
+    expect (name, tab.stored(:local, name)) == (name, some(Text(text)))
+  }
+
+  slots: List<Text> = ["progress", "progress.unread", "is_sound_on", "is_sound_on.unread"]
+  expect tab.stored_keys(:local) == (others + games[1..] + slots).sorted()
+}
+
 test "a game at beat 0 that has remembered moves counts among the 20" {
   tab = open_pond("/?pond=3")
   wait_beats(tab, 1)
