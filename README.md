@@ -15,6 +15,24 @@ unfinished games are kept in the browser.
 
 It's written in Stet, whose pages are experimental. It has only been tried in Chromium.
 
+## Sharing a host
+
+The site works in any folder, but all the pages of a host share one local storage. The game takes these
+names there as its own, and **no other page on its host may use them:**
+
+| Name | What it holds |
+|-|-|
+| `progress` | The best scores |
+| `is_sound_on` | The sound setting |
+| `progress.unread`, `is_sound_on.unread` | A copy of one that couldn't be read |
+| `progress.replaced`, `is_sound_on.replaced` | A copy of one that had fields which a save dropped |
+| `game/1` to `game/15` | A garden pond's kept game |
+| `game/` and a date, as in `game/2027-01-09` | A nightly pond's |
+| `game/shallow-N`, `game/deep-N`, `game/bottomless-N` | A wild pond's, where N is from 0 to 4294967295, with no sign or leading zero |
+
+It never changes or deletes a save of any other name, such as `game/chess-1` or `game/03`. Those don't
+count among its 20 games, and aren't given up to make room for a score.
+
 ## How to play
 
 Gold ripples are crests and hollow blue ones are troughs. Wait until some meet on one square, and
