@@ -98,17 +98,36 @@ class Tab:
         self.tell("Page.bringToFront")
         return other
 
+    def box(self, selector):
+        element = f"document.querySelector({selector!r})"
+        assert becomes_true(lambda: self.evaluate(f"!!{element}")), f"there's no {selector}"
+        return self.evaluate(f"{element}.getBoundingClientRect().toJSON()")
+
     def click(self, *selectors):
         for selector in selectors:
-            element = f"document.querySelector({selector!r})"
-            assert becomes_true(lambda: self.evaluate(f"!!{element}")), f"there's no {selector}"
-            box = self.evaluate(f"{element}.getBoundingClientRect().toJSON()")
-            self.click_along(box, 0.5)
+            self.click_along(self.box(selector), 0.5)
 
     def click_along(self, box, share):
         point = {"x": box["x"] + box["width"] * share, "y": box["y"] + box["height"] / 2}
         for step in ["mousePressed", "mouseReleased"]:
             self.tell("Input.dispatchMouseEvent", type=step, button="left", clickCount=1, **point)
+
+    def become_phone(self):
+        size = {"width": 390, "height": 760, "deviceScaleFactor": 1, "mobile": True}
+        self.tell("Emulation.setDeviceMetricsOverride", **size)
+        self.tell("Emulation.setTouchEmulationEnabled", enabled=True)
+
+    def put_finger(self, selector, share=0.5, step="touchStart"):
+        box = self.box(selector)
+        point = {"x": box["x"] + box["width"] * share, "y": box["y"] + box["height"] / 2}
+        self.tell("Input.dispatchTouchEvent", type=step, touchPoints=[point])
+
+    def lift_finger(self, step="touchEnd"):
+        self.tell("Input.dispatchTouchEvent", type=step, touchPoints=[])
+
+    def tap(self, selector, share=0.5):
+        self.put_finger(selector, share)
+        self.lift_finger()
 
     def choose_beat(self, beat):
         slider = "document.querySelector('[role=slider]')"
@@ -123,9 +142,13 @@ class Tab:
     def still_first_pond(self):
         self.click(".wait", ".wait", "#square-2-2")
 
-    def beat(self):
+    def figures(self):
+        """The ripples, the touches, the par and the beat."""
         self.evaluate("new Promise(requestAnimationFrame)")
-        return int(self.evaluate("document.querySelectorAll('.score dd')[3].textContent"))
+        return self.evaluate("Array.from(document.querySelectorAll('.score dd'), it => +it.textContent)")
+
+    def beat(self):
+        return self.figures()[3]
 
 
 @contextlib.contextmanager
