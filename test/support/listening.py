@@ -31,6 +31,7 @@ TAP = """{
   }
   setInterval(listen, 50)
 
+  window.contexts = () => [...taps.keys()]
   window.markTime = delay => taps.forEach((tap, context) => tap.mark = context.currentTime + delay)
   window.hasSounded = () => (listen(), [...taps.values()].some(tap => tap.lastSound > tap.mark))
 }"""
