@@ -119,6 +119,10 @@ dialog, unless it's won, when it starts afresh with an empty line.
 - If storage is full, play goes on. A game that couldn't be kept opens at beat 0, and not at some
   earlier beat.
 
+A sound plays when it's made, or not at all. If the browser allows none until a finger lifts, it plays
+then, and only the latest does if that finger made several. One that can't start within a second of that
+is dropped. So is the rest of one that's cut short, as when the page is left or frozen, or a call comes.
+
 With sound off, the page is silent. Turning it off, in any tab, ends every note within a tenth of a
 second, even one that hasn't begun, and turning it on again brings none of them back.
 

@@ -60,6 +60,11 @@ def the_browser_takes_the_finger(tab):
     tab.lift_finger("touchCancel")
 
 
+def the_next_tap_comes_at_once(tab):
+    the_browser_takes_the_finger(tab)
+    tab.tap(".next")
+
+
 def a_script_presses_wait(tab):
     tab.evaluate("document.querySelector('.wait').click()")
 
@@ -67,7 +72,7 @@ def a_script_presses_wait(tab):
 def sound_goes_off_and_on_under_the_finger(tab):
     tab.put_finger(".timeline", 1)
     for _ in range(2):
-        tab.evaluate("document.querySelector('[aria-label^=\"Turn sound\"]').click()")
+        tab.evaluate("document.querySelector('.menu .icon').click()")
     tab.lift_finger()
 
 
@@ -124,6 +129,7 @@ for check in [
 
 for cut_short in [
     the_browser_takes_the_finger,
+    the_next_tap_comes_at_once,
     a_script_presses_wait,
     sound_goes_off_and_on_under_the_finger,
     a_call_interrupts,

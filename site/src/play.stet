@@ -113,12 +113,7 @@ fn make(move: Move) {
   if @game.is_won() or not is_still_good(@requested_hint, move) { @requested_hint = none }
   @motion.show_move(@game.water_at(@game.beat() - 1), move)
   chimes.sound_last_move(@game)
-  if @game.is_won() { celebrate() }
-}
-
-fn celebrate() {
-  chimes.moonrise()
-  save_score(@place.key(), @game)
+  if @game.is_won() { save_score(@place.key(), @game) }
 }
 
 fn beat_changed() {
@@ -166,7 +161,9 @@ pub fn choose_beat(beat: Int) {
   if beat == @game.beat() { return }
   seek(beat)
   @motion.cut()
-  if @game.is_won() { celebrate() }
+  if not @game.is_won() { return }
+  chimes.sound_win()
+  save_score(@place.key(), @game)
 }
 
 fn seek(beat: Int) {
