@@ -1,56 +1,11 @@
 #!/usr/bin/env python3
-"""A sound plays when it's made, or not at all. A page test can't hear, or be refused sound."""
+"""No sound is held over for later. A page test can't hear, or be refused sound."""
 
 import time
 
 from support.chromium import becomes_true, open_pond
-from support.listening import listen_after, sounds, start_listening, stays_silent
-
-
-def one_beat_from_winning(first):
-    """Gives a phone's new tab, which the browser allows no sound until a finger has lifted."""
-    first.click(".wait", ".wait", ".wait", "#square-2-2")
-    tab = first.open_another()
-    tab.tell("Page.bringToFront")
-    tab.become_phone()
-    start_listening(tab)
-    assert tab.figures() == [2, 1, 1, 4], f"the game came back as {tab.figures()}"
-    assert not tab.evaluate("navigator.userActivation.hasBeenActive"), "sound is already allowed"
-    return tab
-
-
-def a_wait_has_only_its_own_sound(tab):
-    tab.evaluate("markTime(0)")
-    tab.tap(".wait")
-    assert sounds(tab), "the wait made no sound"
-    tab.evaluate("markTime(0.6)")
-    assert stays_silent(tab, 2), "an earlier sound played at the wait"
-
-
-def a_first_tap_that_wins_has_its_chime(tab):
-    tab.tap(".timeline", 1)
-    assert tab.figures() == [0, 1, 1, 5], f"the tap left {tab.figures()}"
-    assert sounds(tab), "the win had no chime"
-    time.sleep(6)
-    tab.tap(".next")
-    assert becomes_true(lambda: tab.figures() == [11, 0, 3, 0]), "pond 7 didn't open"
-    a_wait_has_only_its_own_sound(tab)
-    assert tab.figures() == [11, 0, 3, 1], f"the wait left {tab.figures()}"
-
-
-def the_chime_waits_for_a_slow_finger(tab):
-    tab.put_finger(".timeline", 0.5)
-    tab.put_finger(".timeline", 1, "touchMove")
-    assert stays_silent(tab, 2) and tab.beat() == 5, "the drag didn't win silently"
-    tab.lift_finger()
-    assert sounds(tab), "there was no chime as the finger lifted"
-
-
-def the_chime_does_not_wait_once_sound_is_allowed(tab):
-    tab.tap(".finger")
-    tab.put_finger(".timeline", 1)
-    assert sounds(tab), "there was no chime while the finger was down"
-
+from support.listening import listen_after, sounds, stays_silent
+from support.phone import a_wait_has_only_its_own_sound, one_beat_from_winning
 
 # Each of these wins, and keeps some or all of the chime from playing.
 
@@ -118,14 +73,6 @@ def nothing_is_held_over(tab, cut_short):
     assert stays_silent(tab), "the chime played at the next key"
     a_wait_has_only_its_own_sound(tab)
 
-
-for check in [
-    a_first_tap_that_wins_has_its_chime,
-    the_chime_waits_for_a_slow_finger,
-    the_chime_does_not_wait_once_sound_is_allowed,
-]:
-    with open_pond("6") as first:
-        check(one_beat_from_winning(first))
 
 for cut_short in [
     the_browser_takes_the_finger,
