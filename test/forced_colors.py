@@ -9,6 +9,24 @@ WORDS, SHAPES = 4.5, 3
 
 CREST, TROUGH = ".finger:has(.crest)", ".finger:has(.trough)"
 
+# Each word and drawing in front of the player, but for those on a disabled button.
+EVERYTHING = """{
+  const found = []
+  const top = document.querySelector('dialog') ?? document.querySelector('main')
+  for (const element of top.querySelectorAll(':not(:disabled, :disabled *, .sr-only)')) {
+    if (element.matches('svg')) {
+      found.push([false, element.parentNode.textContent, element.getBoundingClientRect().toJSON()])
+    }
+    for (const node of element.childNodes) {
+      if (node.nodeType != Node.TEXT_NODE || !/\\w/.test(node.data)) continue
+      const range = new Range()
+      range.selectNode(node)
+      for (const box of range.getClientRects()) found.push([true, node.data, box.toJSON()])
+    }
+  }
+  found
+}"""
+
 
 def middle(box):
     return box["x"] + box["width"] / 2, box["y"] + box["height"] / 2
@@ -52,13 +70,48 @@ def the_chosen_wave_is_plain(tab):
         assert contrast(faces) >= SHAPES, f"it isn't plain that {chosen} is chosen"
 
 
+def faint_things(tab):
+    look(tab)
+    things = tab.evaluate(EVERYTHING)
+    assert len(things) > 10, "there's hardly anything on the screen"
+    return [
+        f"{'the words' if is_text else 'the drawing beside'} {words!r}"
+        for is_text, words, box in things
+        if contrast(shades(tab, box["x"], box["y"], box["width"], box["height"]))
+        < (WORDS if is_text else SHAPES)
+    ]
+
+
+def every_word_and_drawing_is_plain(tab):
+    """This finds them on the page, so one that's added later is tried too."""
+    tab.visit_pond("1")
+    faint = faint_things(tab)
+    tab.still_first_pond()
+    faint += faint_things(tab)
+    for opener in [".menu button", "[aria-label='How to play']"]:
+        tab.click(opener, "dialog h2")
+        faint += faint_things(tab)
+        tab.tell("Input.dispatchKeyEvent", type="rawKeyDown", key="Escape", windowsVirtualKeyCode=27)
+    assert not faint, f"these are too faint: {faint}"
+
+
+def the_focus_is_plain_on_the_pond(tab):
+    """It's tried on the bank, where the canvas paints no ring of its own."""
+    for key in ["ArrowUp", "ArrowUp", "ArrowLeft", "ArrowLeft"]:
+        tab.press(key, key)
+    look(tab)
+    box = tab.box(".squares :focus")
+    x, _ = middle(box)
+    assert contrast(shades(tab, x, box["top"] - 4, 1, 6)) >= SHAPES, "its ring can't be seen"
+
+
 for theme in ["light", "dark"]:
     with open_pond("4") as tab:
         print(theme)
         media = {"forced-colors": "active", "prefers-color-scheme": theme}
         features = [{"name": name, "value": value} for name, value in media.items()]
         tab.tell("Emulation.setEmulatedMedia", features=features)
-        size = {"width": 1280, "height": 800, "deviceScaleFactor": 1, "mobile": False}
+        size = {"width": 1280, "height": 1000, "deviceScaleFactor": 1, "mobile": False}
         tab.tell("Emulation.setDeviceMetricsOverride", **size)
 
         tab.click(".wait", "#square-1-1", ".wait", ".wait", CREST, "#square-4-3")
@@ -67,3 +120,5 @@ for theme in ["light", "dark"]:
         assert "Beat 3 of 16" in tab.evaluate("document.querySelector('.timeline').innerText")
         the_timeline_is_plain(tab)
         the_chosen_wave_is_plain(tab)
+        the_focus_is_plain_on_the_pond(tab)
+        every_word_and_drawing_is_plain(tab)
