@@ -126,6 +126,9 @@ is dropped. So is the rest of one that's cut short, as when the page is left or 
 With sound off, the page is silent. Turning it off, in any tab, ends every note within a tenth of a
 second, even one that hasn't begun, and turning it on again brings none of them back.
 
+With forced colors, as in a high contrast theme, the timeline, the buttons and their drawings take the
+theme's colors, and the chosen wave has its highlight. The pond keeps its own.
+
 **Proved,** for every pond and every move. The proofs cover the rules below, but don't rule out a crash
 or a search that never ends. The page that takes your presses, applies the rules and shows the result
 is only tested.

@@ -199,3 +199,13 @@ dialog::backdrop { background: rgb(3 8 14 / 0.7) }
   .best { flex-direction: column; gap: 0.1rem; font-size: 0.85rem; line-height: 1.1 }
   .tools { grid-column: 1 / -1 }
 }
+
+/* A high contrast theme doesn't recolor a drawing or a chosen button, and ours suit a dark page. */
+@media (forced-colors: active) {
+  .finger[aria-pressed="true"] { --wave: Highlight; background: Highlight; color: HighlightText }
+  .ring, .moon { --crest: currentColor; --trough: currentColor; --moonlight: currentColor }
+  .ring .stem, .moon .rim { stroke: currentColor; stroke-opacity: 1 }
+
+  /* The pond stays dark in any theme, so the focus on it has to stay light. */
+  .squares { forced-color-adjust: none }
+}

@@ -24,3 +24,9 @@
   .tile { grid-template-rows: 1.1rem 1fr auto; gap: 0.25rem; padding-block: 0.45rem 0.3rem; font-size: 0.85rem }
   .tile > :global(svg) { width: 1.1rem; height: 1.1rem }
 }
+
+/* The open pond's tile has the theme's colors for a choice, and its par has to follow. */
+@media (forced-colors: active) {
+  .tile small { color: inherit }
+  .tile[aria-current] { border-color: Highlight; background: Highlight; color: HighlightText }
+}

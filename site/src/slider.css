@@ -45,3 +45,21 @@
 .track .crest { translate: -50% calc(-100% - 0.45rem); border-radius: 1rem 1rem 0 0; color: var(--crest) }
 .track .trough { translate: -50% 0.45rem; border-radius: 0 0 1rem 1rem; color: var(--trough) }
 .mark.remembered { background: none }
+
+/* A high contrast theme would drop the backgrounds that all of this is drawn with. */
+@media (forced-colors: active) {
+  .track {
+    --line: CanvasText;
+    --mist: CanvasText;
+    --moonlight: CanvasText;
+    --crest: CanvasText;
+    --trough: CanvasText;
+    --night: Canvas;
+    forced-color-adjust: none;
+  }
+
+  .tick { background: CanvasText }
+
+  /* The track is now as strong as the dashes, so it mustn't show between them. */
+  .track .stretch.remembered { background: Canvas }
+}
