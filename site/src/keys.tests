@@ -1,7 +1,8 @@
 import test_tabs { css }
 import ./helpers { trough }
 import ./tab {
-  beat, heading, label_of, open_pond, perform, score, square, still_first_pond, visit_afresh,
+  beat, beats_of, heading, label_of, open_pond, perform, score, square, state, still_first_pond,
+  visit_afresh,
 }
 import ./water { Move }
 
@@ -96,6 +97,21 @@ test "Shift and Enter send the other wave, and H asks for a hint" {
   expect label_of(tab, 2, 4) == "row 5, column 3: crest going down"
   tab.press("h")
   expect tab.is_visible("Go back") and score(tab) == "8 1 1 1"
+}
+
+test "Enter with Ctrl, Alt or Meta makes no touch, and forgets no move" {
+  set_time_limit(120s)
+  tab = open_pond("/?pond=3")
+  perform(tab, [:wait, :wait, trough(1, 3)])
+  for key in ["r", "up", "ctrl+enter", "alt+enter", "meta+enter", "ctrl+shift+enter"] {
+    tab.press(key)
+    expect (key, state(tab)) == (key, "8 0 2 0, Beat 0 of 14")
+    expect beats_of(tab, ".mark.trough") == [2]
+  }
+
+  tab.press("enter")
+  expect state(tab) == "12 1 2 1, Beat 1 of 12"
+  expect beats_of(tab, ".mark") == [0] and beats_of(tab, ".mark.trough") == [0]
 }
 
 test "a letter of a non-Latin alphabet stands for the US letter in its position" {
