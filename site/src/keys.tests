@@ -114,6 +114,28 @@ test "Enter with Ctrl, Alt or Meta makes no touch, and forgets no move" {
   expect beats_of(tab, ".mark") == [0] and beats_of(tab, ".mark.trough") == [0]
 }
 
+test "no key does anything with Ctrl, Alt or Meta, on a square or on the timeline" {
+  set_time_limit(180s)
+  focus = each(square(2, 2), "Timeline")
+  modifier = each("ctrl", "alt", "meta")
+  tab = open_pond("/?pond=4")
+
+  // With a touch on each side of the present beat, each key but N has something to do.
+  perform(tab, [trough(1, 1), :wait, trough(2, 3), trough(3, 3)])
+  for _ in 0..2 { tab.press("z") }
+  tab.focus(focus)
+  before = tab.screen()
+  others = ["enter", "up", "right", "down", "left", "Home", "End", "PageUp", "PageDown"]
+  for key in commands.map(command => Text(command.keys)) + others.map(key => Text(key)) {
+    for chord in ["{modifier}+{key}", "{modifier}+shift+{key}"] {
+      tab.press(chord)
+      expect (chord, tab.screen()) == (chord, before)
+    }
+
+    expect tab.is_focused(focus)
+  }
+}
+
 test "a letter of a non-Latin alphabet stands for the US letter in its position" {
   key = each("я", "Я", "ζ", "ז", "ئ", "لا", "ზ", "զ", "ผ", "\u{0e37}", "ी", "ㅋ")
   expect meant_by(KeyEvent { key, code: "KeyZ" }) == "z"
