@@ -21,8 +21,10 @@ pub const commands = Action.all.map(id => Command { id, label: id.label, keys: i
 
 var listener = Listener()
 
+pub fn is_left_to_browser(event: KeyEvent) -> Bool { event.alt or event.ctrl or event.meta }
+
 pub fn press(event: KeyEvent) {
-  if arrow(event.key) is some(direction) and not (event.alt or event.ctrl or event.meta) {
+  if arrow(event.key) is some(direction) and not is_left_to_browser(event) {
     event.prevent_default()
     aim.move_cursor(direction)
   }

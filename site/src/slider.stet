@@ -1,4 +1,5 @@
 // The timeline, as a slider that chooses the beat.
+import ./keys
 import ./play
 import ./timeline { Mark, earlier_mark, last_beat, later_mark, marks_on }
 
@@ -76,7 +77,7 @@ fn release(event: PointerEvent) {
 
 // Any other key goes on to the page's shortcuts.
 fn press(event: KeyEvent) {
-  if event.alt or event.ctrl or event.meta { return }
+  if keys.is_left_to_browser(event) { return }
   now = play.game.beat()
   beat = match event.key {
     "ArrowLeft" | "ArrowDown" => max(now - 1, 0)

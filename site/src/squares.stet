@@ -2,6 +2,7 @@
 // is on each square.
 import ./aim
 import ./basin { Square }
+import ./keys
 import ./paint/scene { grid_share }
 import ./play
 import ./words
@@ -45,7 +46,7 @@ view Cell(square: Square) {
     on.mousedown={@is_repeat = event.click_count > 1}
     on.keydown={
       @is_repeat = event.repeat
-      if event.key == "Enter" and not event.repeat { touch(event.shift) }
+      if event.key == "Enter" and not event.repeat and not keys.is_left_to_browser(event) { touch(event.shift) }
     }
     on.pointerenter={if not event.touch { aim.point_at(square) }}
     on.pointerleave={aim.leave(square)}
