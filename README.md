@@ -166,8 +166,13 @@ is only tested.
   water at every beat. A damaged one never opens as won, or with a move that the rules refuse. But if
   the damage leaves other legal moves, it goes unnoticed, and the pond opens with those.
 - Keeping a game saves only that game, and only if it isn't won and its line isn't empty. Keeping games
-  and giving them up never touch a score or the sound setting. That a game does get kept, under its own
-  pond's name, and that other ponds' games aren't deleted too soon, is only tested.
+  and giving them up change or delete only `game/` and a pond's own name, so never a score, the sound
+  setting or another page's save. Just those names are taken for kept games. That a game does get kept,
+  under its own pond's name, and that other ponds' games aren't deleted too soon, is only tested.
+- Nothing else writes to storage, but for saving a score and turning sound on or off. Which names those
+  two write is only tested.
+- The code that chooses a pond and opens it saves and deletes nothing. That the press which chose it
+  does nothing more is only tested.
 
 **Checked each time that a pond is built:** it starts with ripples, playing its own touches stills it,
 and there are only as many of them as any win needs. It's proved that no pond can be built without
@@ -190,6 +195,7 @@ by the compiler.
 - That a drawing of a pond is read into the right squares, and which way each direction points.
 - The page itself: its controls, figures, words, drawing and layout, and that it opens the pond in its
   address and saves the score under that key.
+- That a double click or tap that closes a dialog is one press, over each button, the timeline and the pond.
 - The timeline's pointer, fingers and keys. It's marked as a slider, but no screen reader has been tried.
 - Remove touch's button and keys, that it's silent, that a hint and the notice stay, and that the new
   line is kept.
@@ -199,9 +205,13 @@ by the compiler.
 - That a game is kept after every change and comes back by every route, which 20 are kept, and what
   happens with two tabs, a damaged game or full storage.
 - The notice for a mistyped address. It's marked as an alert, but no screen reader has been tried.
-- The letter keys, on eleven keyboard layouts.
+- The letter keys, on eleven keyboard layouts, and that no key does anything with Ctrl, Alt or Meta.
 - That moves make a sound when it's on, that the timeline makes none but a win's, and that the page is
   silent once it's off.
+- That a win by a tab's first tap has its chime, and that no sound is held over. The phone and its call
+  are emulated.
+- The contrast of the timeline, the words and the drawings with forced colors, in Chromium's light and
+  dark themes.
 - That the picture comes back after the browser's graphics restart, and that the site works in any
   folder of its host.
 
@@ -219,7 +229,7 @@ The program is in site/src. test/ has scripts for what a page test can't do to a
 | shapes/ | The geometry of the moon, the ripples and the shore, and their motion |
 | paint/ | The painting on the canvas |
 | bookmark, kept | An unfinished game as text, and the ones that the browser keeps |
-| play, aim, keys, chimes | The page's state, its keys and its sound |
+| play, aim, keys, double_press, chimes | The page's state, its keys, presses and sound |
 | app and the rest | The views, and their words |
 
 The page uses Stet's look, icons, dialog and shortcuts. It leaves out extra/undo, because a hint needs
