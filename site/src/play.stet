@@ -89,6 +89,7 @@ pub fn go_to(destination: Place) {
 // Unlike Start over, this remembers nothing. A won game isn't kept, so there's none to discard.
 fn start_afresh() {
   @game = Game(@game.pond)
+  @is_stand_in = false
   @motion.cut()
 }
 
