@@ -1,10 +1,6 @@
-fn sample() -> Basin {
-  Basin.parse(". . O\n. . |\n# . .") else panic("the sample is a basin")
-}
+import ./helpers { basin_of, course }
 
-fn course(x: Int, y: Int, direction: Direction) -> Course {
-  Course { square: Square { x, y }, direction }
-}
+fn sample() -> Basin { basin_of(". . O\n. . |\n# . .") }
 
 test "a drawing is read row by row" {
   expect sample().squares_of(:stone) == [Square { x: 2, y: 0 }]

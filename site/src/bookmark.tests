@@ -1,18 +1,12 @@
 import ./garden { lessons }
-import ./helpers { Whim, crest, trough }
+import ./helpers { Whim, crest, game_after, trough }
 import ./water { Move }
 
 fn two_rings() -> Pond { lessons[2].pond }
 
-fn two_rings_after(moves: [Move]) -> Game {
-  var game = Game(two_rings())
-  for move in moves { expect game.play(move) }
-  game
-}
-
 test "text that an earlier visit kept still gives its game" {
   text = `{"serial":7,"moves":["wait","wait",{"touch":{"square":{"x":1,"y":3},"wave":"trough"}}]}`
-  expect game_from(text, two_rings()) == two_rings_after([:wait, :wait, trough(1, 3)])
+  expect game_from(text, two_rings()) == game_after(two_rings(), [:wait, :wait, trough(1, 3)])
   expect serial_of(text) == 7
 }
 
@@ -47,7 +41,7 @@ test "text that can't be read gives a new game" {
 
 test "a move that the rules refuse gives a new game, and so does a win" {
   win: List<Move> = [:wait, :wait, trough(1, 3), crest(3, 1)]
-  expect two_rings_after(win).is_won()
+  expect game_after(two_rings(), win).is_won()
   moves = each<List<Move>>(
     [:wait, crest(0, 0), :wait],
     [:wait, crest(5, 1)],

@@ -1,4 +1,7 @@
 import ./basin { Basin, Course, Direction, Square }
+import ./game { Game }
+import ./place { Place }
+import ./pond { Pond }
 import ./water { Move, Touch, Water }
 
 pub fn basin_of(drawing: Str) -> Basin { Basin.parse(drawing) else panic("that isn't a basin") }
@@ -15,6 +18,17 @@ pub fn played(start: Water, moves: [Move]) -> Water {
   var water = start
   for move in moves { water = water.after(move) }
   water
+}
+
+// The test fails if the rules refuse any of the moves.
+pub fn game_after(pond: Pond, moves: [Move]) -> Game {
+  var game = Game(pond)
+  for move in moves { expect game.play(move) }
+  game
+}
+
+pub fn garden_game(number: Int, moves: [Move]) -> Game {
+  game_after(Place.garden(number).pond(), moves)
 }
 
 // A small basin that has every kind of ground.

@@ -1,39 +1,33 @@
 import time { Date }
 import ./basin { Square }
 import ./garden { lessons }
-import ./helpers { crest, trough }
+import ./helpers { crest, garden_game, trough }
 import ./place { LessonNumber, Place }
 import ./pond { Pond }
 import ./water { Move }
 import ./wild { Depth }
-
-fn game_after(number: Int, moves: [Move]) -> Game {
-  var game = Game(lessons[number - 1].pond)
-  for move in moves { _ = game.play(move) }
-  game
-}
 
 fn trough_at(x: Int, y: Int, beat: Int) -> Hint {
   :touch_at(Touch { square: Square { x, y }, wave: :trough }, beat)
 }
 
 test "a player who's on the pond's way is shown its next touch" {
-  expect hint_for(game_after(1, [])) == trough_at(2, 2, 2)
-  expect hint_for(game_after(6, [:wait, :wait, :wait, trough(2, 2)])) == :only_wait
+  expect hint_for(garden_game(1, [])) == trough_at(2, 2, 2)
+  expect hint_for(garden_game(6, [:wait, :wait, :wait, trough(2, 2)])) == :only_wait
 }
 
 test "a ring that was missed is offered again when it next closes" {
-  expect hint_for(game_after(1, [:wait, :wait, :wait])) == trough_at(2, 2, 7)
+  expect hint_for(garden_game(1, [:wait, :wait, :wait])) == trough_at(2, 2, 7)
 }
 
 test "a wasted touch is taken back" {
-  expect hint_for(game_after(1, [:wait, crest(1, 1), :wait])) == :go_back(1)
+  expect hint_for(garden_game(1, [:wait, crest(1, 1), :wait])) == :go_back(1)
 }
 
 test "a good touch is kept, even though it isn't the one that the pond was built from" {
   late = List.filled(12, Move.wait) + [trough(1, 3)]
-  expect hint_for(game_after(3, late)) is :touch_at(_, 13)
-  expect hint_for(game_after(3, late + [trough(2, 2)])) == :go_back(13)
+  expect hint_for(garden_game(3, late)) is :touch_at(_, 13)
+  expect hint_for(garden_game(3, late + [trough(2, 2)])) == :go_back(13)
 }
 
 fn follow_hint(edit game: Game) {
@@ -141,5 +135,5 @@ test "remembered moves count for nothing in a hint" (
   var game = Game(lessons[number - 1].pond)
   take_steps(edit game, steps)
   game.seek(Int(back) % (game.beat() + 1))
-  expect hint_for(game) == hint_for(game_after(number, game.moves()))
+  expect hint_for(game) == hint_for(garden_game(number, game.moves()))
 }

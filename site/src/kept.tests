@@ -1,7 +1,7 @@
 import json
 import random
 import test_tabs { BrowserTab, css, role }
-import ./helpers { crest, trough }
+import ./helpers { crest, garden_game, trough }
 import ./tab { beat, choose_pond, heading, open_pond, perform, score, still_first_pond, wait_beats }
 import ./water { Move }
 
@@ -279,8 +279,7 @@ test "no game is given up for a score that the browser would refuse anyway" {
 data Sitting { pond: Int, moves: List<Move> = [], remembered: List<Move> = [] }
 
 fn figures_for(sitting: Sitting) -> Text {
-  var game = Game(Place.garden(sitting.pond).pond())
-  for move in sitting.moves { expect game.play(move) }
+  game = garden_game(sitting.pond, sitting.moves)
   "{game.water().ripple_count()} {game.touches()} {game.pond.par()} {game.beat()}"
 }
 

@@ -1,34 +1,26 @@
-import ./helpers { Whim, crest, trough }
+import ./helpers { Whim, crest, game_after, garden_game, trough }
 import ./place { LessonNumber, Place }
 import ./pond { Pond }
-
-fn by_hand(pond: Pond, moves: [Move]) -> Game {
-  var game = Game(pond)
-  for move in moves { expect game.play(move) }
-  game
-}
-
-fn garden(number: Int, moves: [Move]) -> Game { by_hand(Place.garden(number).pond(), moves) }
 
 fn waits(count: Int) -> List<Move> { List.filled(count, Move.wait) }
 
 test "the timeline runs 12 beats past the last touch, or to the line's end" {
-  expect last_beat(garden(3, [])) == 12 and last_beat(garden(3, waits(13))) == 13
-  expect last_beat(garden(3, [crest(2, 2)])) == 12
-  expect last_beat(garden(3, waits(2) + [trough(1, 3)])) == 14
-  expect last_beat(garden(3, waits(2) + [trough(1, 3)] + waits(12))) == 15
+  expect last_beat(garden_game(3, [])) == 12 and last_beat(garden_game(3, waits(13))) == 13
+  expect last_beat(garden_game(3, [crest(2, 2)])) == 12
+  expect last_beat(garden_game(3, waits(2) + [trough(1, 3)])) == 14
+  expect last_beat(garden_game(3, waits(2) + [trough(1, 3)] + waits(12))) == 15
 }
 
 test "it stops where the pond would be still, whether that's in the line or beyond it" {
-  expect last_beat(garden(3, waits(2) + [trough(1, 3), crest(3, 1)])) == 4
-  var game = garden(6, waits(3) + [trough(2, 2)])
+  expect last_beat(garden_game(3, waits(2) + [trough(1, 3), crest(3, 1)])) == 4
+  var game = garden_game(6, waits(3) + [trough(2, 2)])
   expect last_beat(game) == 5 and not game.is_won()
   game.seek(9)
   expect game.beat() == 5 and game.is_won() and last_beat(game) == 5
 }
 
 test "the nearest marks leave out the one at the present beat" {
-  var game = garden(4, [:wait, trough(1, 1), :wait, :wait, crest(4, 3)])
+  var game = garden_game(4, [:wait, trough(1, 1), :wait, :wait, crest(4, 3)])
   expect marks_on(game.line) == [Mark { beat: 1, wave: :trough }, Mark { beat: 4, wave: :crest }]
   (beat, earlier, later) =
     each<(Int, Int?, Int?)>((0, none, 1), (1, none, 4), (2, 1, 4), (4, 1, none), (5, 4, none))
@@ -40,7 +32,7 @@ test "the nearest marks leave out the one at the present beat" {
 data Model { pond: Pond, played: List<Move> = [], remembered: List<Move> = [] }
 
 fn Model.make(edit self, move: Move) {
-  var game = by_hand(@pond, @played)
+  var game = game_after(@pond, @played)
   if not game.play(move) { return }
   @played.push(move)
   if @remembered.first() == move { _ = @remembered.remove(0) } else { @remembered.clear() }
@@ -55,7 +47,7 @@ fn Model.remove_touch(edit self) {
   if @remembered.first() is not some(:touch(_)) { return }
   @remembered[0] = :wait
   for count in 1..@remembered.size {
-    if by_hand(@pond, @played + @remembered[..count]).is_won() {
+    if game_after(@pond, @played + @remembered[..count]).is_won() {
       return @remembered.truncate(count)
     }
   }
@@ -68,7 +60,7 @@ fn Model.end(self) -> Int {
     if move != :wait { end = beat + 12 }
   }
 
-  var game = by_hand(@pond, line)
+  var game = game_after(@pond, line)
   for _ in line.size..end { _ = game.play(:wait) }
   game.beat()
 }
@@ -117,7 +109,7 @@ test "any moves, jumps and removals leave what a plain model does" (
     }
 
     expect game.moves() == model.played and game.remembered() == model.remembered
-    expect game.water() == by_hand(pond, model.played).water() and last_beat(game) == model.end()
+    expect game.water() == game_after(pond, model.played).water() and last_beat(game) == model.end()
   }
 }
 
@@ -131,7 +123,7 @@ test "removing a stray touch from a pond's way gives the way back, whatever came
   beat = Int(wish) % pond.way.size
   if pond.way[beat] != :wait { return }
   stray = pond.way.first_where(move => move != :wait) else panic("the way has no touch")
-  var game = by_hand(pond, pond.way[..beat])
+  var game = game_after(pond, pond.way[..beat])
   for move in [stray] + pond.way[beat + 1..] + List.filled(Int(extra) % 3, stray) {
     _ = game.play(move)
   }

@@ -1,4 +1,4 @@
-import ./helpers { crest, played, trough }
+import ./helpers { crest, garden_game, played, trough }
 import ./hint { hint_for }
 import ./water { Move }
 
@@ -36,11 +36,8 @@ test "the page says to wait just when waiting would do it, before and after a st
 test "a player who's over par is told when waiting is enough, and then that par is lower" {
   // In this pond the ring closes again every five beats.
   pause = List.filled(4, Move.wait)
-  var game = Game(Place.garden(6).pond())
-  for move in [:wait, :wait, :wait, crest(2, 2)] + pause + [trough(2, 2)] + pause + [trough(2, 2)] {
-    expect game.play(move)
-  }
-
+  moves = [:wait, :wait, :wait, crest(2, 2)] + pause + [trough(2, 2)] + pause + [trough(2, 2)]
+  var game = garden_game(6, moves)
   expect remark(:garden(6), game, none).ends_with("You need only wait.")
   expect game.play(:wait)
   expect remark(:garden(6), game, none) == "The moon is whole, in 3 touches. It can be done in 1."
