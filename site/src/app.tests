@@ -1,4 +1,4 @@
-import test_tabs { css, open_blank_tab, role, wait }
+import test_tabs { css, role, wait }
 import ./tab { label_of, open_pond, score, square, wait_beats }
 
 with test_tabs
@@ -105,10 +105,7 @@ test "the whole pond and every button fit the window" {
 }
 
 test "a tap on a touch screen is one touch" {
-  tab = open_blank_tab()
-  tab.add_touch_screen()
-  tab.set_frame_rate(5)
-  tab.visit("/?pond=2")
+  tab = open_pond("/?pond=2", device: :tablet, is_motion_reduced: false)
   tab.tap("Crest")
   tab.tap(square(2, 2))
   expect score(tab) == "8 1 1 1" and label_of(tab, 2, 3) == "row 4, column 3: crest going down"

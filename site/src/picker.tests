@@ -2,8 +2,8 @@ import test_tabs { BrowserTab, css, role, wait }
 import time
 import ./helpers { crest, trough }
 import ./tab {
-  advice, beat, heading, open_on_phone, open_pond, perform, score, square, state, still_first_pond,
-  wait_beats,
+  advice, beat, heading, middle, open_pond, perform, press_at, score, square, state,
+  still_first_pond, wait_beats,
 }
 import ./water { Move }
 
@@ -124,25 +124,17 @@ test "a double click on a pond's tile brings its game back as it was left" {
   expect beat(tab) == 5
 }
 
-// The second tap is at the same point of the window, whatever has come to be there.
-fn double_tap(tab: BrowserTab, target: Str, above_middle: F64) {
-  box = tab.bounding_box(target)
-  (x, y) = (box.width / 2.0, box.height / 2.0 - above_middle)
-  tab.finger_down(target, x, y)
-  tab.finger_up()
-  wait(150ms)
-  tab.finger_down(css("html"), box.x + x, box.y + y)
-  tab.finger_up()
-}
-
 test "a double tap on a pond's tile opens it at beat 0, and a later tap on the timeline counts" {
   set_time_limit(120s)
   (tile, above_middle) =
     each(("Nightly Pond. Par 4", 0.0), ("A new deep pond", 0.0), ("A new deep pond", 8.0))
-  tab = open_on_phone("/?pond=3")
+  tab = open_pond("/?pond=3", device: :phone)
   tab.tap("Ponds")
   wait(1s)
-  double_tap(tab, tile, above_middle)
+  (x, y) = middle(tab.bounding_box(tile))
+  press_at(tab, :phone, x, y - above_middle)
+  wait(150ms)
+  press_at(tab, :phone, x, y - above_middle)
   expect tab.address() != "/?pond=3" and state(tab).ends_with("Beat 0 of 12")
   expect tab.stored_keys(:local).is_empty()
   wait(1s)

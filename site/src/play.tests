@@ -1,4 +1,4 @@
-import test_tabs { BrowserTab, css, open_blank_tab, role }
+import test_tabs { BrowserTab, css, role }
 import ./helpers { crest, trough }
 import ./tab { advice, choose_pond, heading, label_of, open_pond, perform, score, wait_beats }
 
@@ -30,31 +30,21 @@ test "scores that an earlier visit saved are shown beside their own ponds" {
   expect tab.is_visible("Nightly Pond. Best 6, par 4")
 }
 
-// The tests' clock starts on 1 March 2027, just after 09:00 UTC.
-fn open_in(zone: Str, language: Str = "en", after: Duration = 0s) -> BrowserTab {
-  tab = open_blank_tab()
-  tab.set_frame_rate(1)
-  tab.set_time_zone(zone)
-  tab.set_language(language)
-  test_tabs.wait(after)
-  tab.visit("/")
-  tab
-}
-
 fn pick_nightly_pond(tab: BrowserTab) {
   tab.click("Ponds")
   tab.click("Nightly Pond. Par 4")
 }
 
+// The tests' clock starts on 1 March 2027, just after 09:00 UTC.
 test "the nightly pond is still yesterday's for a player who's behind UTC" {
-  tab = open_in("Pacific/Honolulu")
+  tab = open_pond("/", zone: "Pacific/Honolulu")
   pick_nightly_pond(tab)
   expect tab.address() == "/?pond=2027-02-28" and heading(tab) == ["2027-02-28", "Nightly Pond"]
 }
 
 test "the nightly pond changes at the player's own midnight, but not under a game in progress" {
   set_time_limit(120s)
-  tab = open_in("Pacific/Kiritimati", after: 59m + 30s)  // It's 23:59:30 there.
+  tab = open_pond("/", zone: "Pacific/Kiritimati", after: 59m + 30s)  // It's 23:59:30 there.
   pick_nightly_pond(tab)
   tab.click("Wait a beat")
   before = score(tab)
@@ -65,13 +55,13 @@ test "the nightly pond changes at the player's own midnight, but not under a gam
 }
 
 test "a player whose language has another calendar gets the same pond as everyone else" {
-  tab = open_in("Asia/Bangkok", language: each("th-TH", "fa-IR"))
+  tab = open_pond("/", zone: "Asia/Bangkok", language: each("th-TH", "fa-IR"))
   pick_nightly_pond(tab)
   expect tab.address() == "/?pond=2027-03-01"
 }
 
 test "once the garden is finished, a visit opens the player's own nightly pond" {
-  tab = open_in("Pacific/Honolulu")
+  tab = open_pond("/", zone: "Pacific/Honolulu")
   bests = List.filled_by(15, index => "\"{index + 1}\":9").join(",")
   tab.store(:local, "progress", "\{\"fewest_touches\":\{{bests}\}\}")
   tab.visit("/")
@@ -79,7 +69,7 @@ test "once the garden is finished, a visit opens the player's own nightly pond" 
 }
 
 test "a shared night is the same pond in any time zone" {
-  tab = open_in(each("Pacific/Honolulu", "Pacific/Kiritimati"))
+  tab = open_pond("/", zone: each("Pacific/Honolulu", "Pacific/Kiritimati"))
   tab.visit("/?pond=2027-01-08")
   expect heading(tab) == ["2027-01-08", "Nightly Pond"] and score(tab) == "12 0 4 0"
   expect label_of(tab, 6, 5) == "row 6, column 7: trough going right, trough going left"

@@ -1,8 +1,8 @@
 // In play, a double click or a held key is one press, except that Wait, Undo and Redo count each.
-import test_tabs { BoundingBox, BrowserTab, css, role, wait }
+import test_tabs { BrowserTab, css, role, wait }
 import ./keys
 import ./helpers { crest }
-import ./tab { beat, hold, open_on_phone, open_pond, perform, square, visit_afresh }
+import ./tab { Device, beat, hold, middle, open_pond, perform, press_at, square, visit_afresh }
 
 with test_tabs
 
@@ -49,31 +49,6 @@ test "holding a key does what one press does" {
   }
 }
 
-type Pointer = mouse | finger
-
-fn open_for(pointer: Pointer, address: Str) -> BrowserTab {
-  if pointer == :finger { return open_on_phone(address) }
-  tab = open_pond(address)
-  tab.resize(1366, 650)
-  tab
-}
-
-// Presses a point of the window, whatever is there.
-fn press_at(tab: BrowserTab, pointer: Pointer, x: F64, y: F64) {
-  top = if tab.count(role(:dialog)) == 1 { role(:dialog) } else { css("html") }
-  box = tab.bounding_box(top)
-  if pointer == :finger {
-    tab.finger_down(top, x - box.x, y - box.y)
-    tab.finger_up()
-  } else {
-    tab.point_at(top, x - box.x, y - box.y)
-    tab.pointer_down()
-    tab.pointer_up()
-  }
-}
-
-fn middle(box: BoundingBox) -> (F64, F64) { (box.x + box.width / 2.0, box.y + box.height / 2.0) }
-
 // All that a press could change.
 fn everything(tab: BrowserTab) -> List<Text?> {
   tab.stored_keys(:local).map(name => tab.stored(:local, name))
@@ -83,14 +58,14 @@ fn everything(tab: BrowserTab) -> List<Text?> {
 // This finds the controls on the page, so one that's added later is tried too.
 test "a double click or tap that closes a dialog is one press, whatever lies under it" {
   set_time_limit(300s)
-  pointer = each(Pointer.all)
+  device = each(Device.laptop, Device.phone)
   opener = each("Ponds", "How to play")
-  tab = open_for(pointer, "/?pond=3")
+  tab = open_pond("/?pond=3", device: device)
   perform(tab, [:wait, crest(2, 1)])
   tab.click("Undo")  // Now every button is enabled.
 
   // A finger doesn't come down twice on the very same spot.
-  drift = if pointer == :finger { 15.0 } else { 1.0 }
+  drift = if device.has_touch_screen { 15.0 } else { 1.0 }
   var closings = 0
   for box in tab.bounding_boxes(
     css("button, .tick:nth-child(4n), [id^=square-0], [id^=square-4]")
@@ -100,13 +75,13 @@ test "a double click or tap that closes a dialog is one press, whatever lies und
     if tab.address() != "/?pond=3" { tab.visit("/?pond=3") }
     if tab.count(role(:dialog)) == 0 { tab.click(opener) }
     wait(1s)
-    press_at(tab, pointer, x, y - drift)
+    press_at(tab, device, x, y - drift)
     wait(150ms)
     if tab.count(role(:dialog)) == 1 { continue }
 
     closings += 1
     after_one_press = everything(tab)
-    press_at(tab, pointer, x, y)
+    press_at(tab, device, x, y)
     expect (x, y, everything(tab)) == (x, y, after_one_press)
   }
 
@@ -114,34 +89,34 @@ test "a double click or tap that closes a dialog is one press, whatever lies und
 }
 
 // Returns the point that was pressed.
-fn close_ponds_over(tab: BrowserTab, pointer: Pointer, button: Str) -> (F64, F64) {
+fn close_ponds_over(tab: BrowserTab, device: Device, button: Str) -> (F64, F64) {
   (x, y) = middle(tab.bounding_box(button))
   tab.click("Ponds")
   wait(1s)
-  press_at(tab, pointer, x, y)
+  press_at(tab, device, x, y)
   expect tab.count(role(:dialog)) == 0
   (x, y)
 }
 
 test "just after a dialog closes, a press elsewhere counts, and so does a key" {
-  pointer = each(Pointer.all)
-  tab = open_for(pointer, "/?pond=3")
-  (x, y) = close_ponds_over(tab, pointer, "Turn sound off")
-  press_at(tab, pointer, x, y)
+  device = each(Device.laptop, Device.phone)
+  tab = open_pond("/?pond=3", device: device)
+  (x, y) = close_ponds_over(tab, device, "Turn sound off")
+  press_at(tab, device, x, y)
   tab.press_in("Wait a beat", "enter")
   expect beat(tab) == 1 and tab.is_visible("Turn sound off")
   (wait_x, wait_y) = middle(tab.bounding_box("Wait a beat"))
-  for _ in 0..2 { press_at(tab, pointer, wait_x, wait_y) }
+  for _ in 0..2 { press_at(tab, device, wait_x, wait_y) }
   expect beat(tab) == 3
 }
 
 test "a press in the same place soon counts again, however many came before" {
-  pointer = each(Pointer.all)
-  tab = open_for(pointer, "/?pond=3")
-  (x, y) = close_ponds_over(tab, pointer, "Turn sound off")
+  device = each(Device.laptop, Device.phone)
+  tab = open_pond("/?pond=3", device: device)
+  (x, y) = close_ponds_over(tab, device, "Turn sound off")
   for label in ["Turn sound off", "Turn sound off", "Turn sound on"] {
     wait(240ms)
-    press_at(tab, pointer, x, y)
+    press_at(tab, device, x, y)
     expect tab.is_visible(label)
   }
 }

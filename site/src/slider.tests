@@ -1,4 +1,4 @@
-import test_tabs { css, open_blank_tab, role }
+import test_tabs { css, role }
 import ./helpers { crest, trough }
 import ./place { Place }
 import ./tab {
@@ -130,11 +130,7 @@ test "the pond follows a drag, even past the ends, and the arrows stay with the 
 }
 
 test "a finger can tap it, and drag through a win and back" {
-  tab = open_blank_tab()
-  tab.add_touch_screen()
-  tab.set_frame_rate(5)
-  tab.resize(390, 760)
-  tab.visit("/?pond=6")
+  tab = open_pond("/?pond=6", device: :phone, is_motion_reduced: false)
   tab.finger_down("Timeline", x_of(tab, 3), 30.0)
   tab.finger_up()
   expect beat(tab) == 3 and not tab.is_focused("Timeline")

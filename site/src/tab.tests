@@ -1,23 +1,33 @@
 // Helpers for the page tests.
-import test_tabs { BrowserTab, css, open_blank_tab }
+import test_tabs { BoundingBox, BrowserTab, css, open_blank_tab, role, wait }
 import ./helpers { trough }
 import ./water { Move }
 
-// Every frame is really painted, so the tests ask for few, and for no needless motion.
-pub fn open_pond(address: Str) -> BrowserTab {
-  tab = open_blank_tab()
-  tab.set_frame_rate(5)
-  tab.set_reduced_motion(true)
-  tab.visit(address)
-  tab
+// With no size, the window is 1280 by 800.
+pub table Device | has_touch_screen: Bool | size: (Int, Int)? {
+  desktop | false | none
+  laptop | false | (1366, 650)
+  tablet | true | none
+  phone | true | (390, 760)
 }
 
-pub fn open_on_phone(address: Str) -> BrowserTab {
+// Every frame is really painted, so the tests ask for few, and for no needless motion.
+pub fn open_pond(
+  address: Str,
+  device: Device = :desktop,
+  is_motion_reduced: Bool = true,
+  zone: Str? = none,
+  language: Str? = none,
+  after: Duration = 0s,
+) -> BrowserTab {
   tab = open_blank_tab()
-  tab.add_touch_screen()
   tab.set_frame_rate(5)
-  tab.set_reduced_motion(true)
-  tab.resize(390, 760)
+  tab.set_reduced_motion(is_motion_reduced)
+  if device.has_touch_screen { tab.add_touch_screen() }
+  if device.size is some((width, height)) { tab.resize(width, height) }
+  if zone is some(name) { tab.set_time_zone(name) }
+  if language is some(name) { tab.set_language(name) }
+  wait(after)
   tab.visit(address)
   tab
 }
@@ -51,6 +61,22 @@ pub fn beat(tab: BrowserTab) -> Int {
 
 pub fn wait_beats(tab: BrowserTab, count: Int) {
   for _ in 0..count { tab.click("Wait a beat") }
+}
+
+pub fn middle(box: BoundingBox) -> (F64, F64) { (box.x + box.width / 2.0, box.y + box.height / 2.0) }
+
+// Clicks or taps a point of the window, whatever is there.
+pub fn press_at(tab: BrowserTab, device: Device, x: F64, y: F64) {
+  top = if tab.count(role(:dialog)) == 1 { role(:dialog) } else { css("html") }
+  box = tab.bounding_box(top)
+  if device.has_touch_screen {
+    tab.finger_down(top, x - box.x, y - box.y)
+    tab.finger_up()
+  } else {
+    tab.point_at(top, x - box.x, y - box.y)
+    tab.pointer_down()
+    tab.pointer_up()
+  }
 }
 
 // Holds a key for long enough that it repeats once.
