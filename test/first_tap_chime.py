@@ -3,9 +3,9 @@
 
 import time
 
-from support.chromium import becomes_true, open_pond
+from support.chromium import CREST, becomes_true
 from support.listening import sounds, stays_silent
-from support.phone import a_wait_has_only_its_own_sound, one_beat_from_winning
+from support.phone import a_wait_has_only_its_own_sound, pond_6_one_beat_from_winning
 
 
 def a_first_tap_that_wins_has_its_chime(tab):
@@ -28,7 +28,7 @@ def the_chime_waits_for_a_slow_finger(tab):
 
 
 def the_chime_does_not_wait_once_sound_is_allowed(tab):
-    tab.tap(".finger")
+    tab.tap(CREST)
     tab.put_finger(".timeline", 1)
     assert sounds(tab), "there was no chime while the finger was down"
 
@@ -38,5 +38,5 @@ for check in [
     the_chime_waits_for_a_slow_finger,
     the_chime_does_not_wait_once_sound_is_allowed,
 ]:
-    with open_pond("6") as first:
-        check(one_beat_from_winning(first))
+    with pond_6_one_beat_from_winning() as tab:
+        check(tab)

@@ -1,13 +1,11 @@
 #!/usr/bin/env python3
 """The controls are plain in a high contrast theme. A page test can't force colors."""
 
-from support.chromium import open_pond
+from support.chromium import CREST, TROUGH, open_pond
 from support.seeing import contrast, look, shades
 
 # The least contrast that WCAG asks of words, and of shapes.
 WORDS, SHAPES = 4.5, 3
-
-CREST, TROUGH = ".finger:has(.crest)", ".finger:has(.trough)"
 
 # Each word and drawing in front of the player, but for those on a disabled button.
 EVERYTHING = """{
@@ -111,8 +109,7 @@ for theme in ["light", "dark"]:
         media = {"forced-colors": "active", "prefers-color-scheme": theme}
         features = [{"name": name, "value": value} for name, value in media.items()]
         tab.tell("Emulation.setEmulatedMedia", features=features)
-        size = {"width": 1280, "height": 1000, "deviceScaleFactor": 1, "mobile": False}
-        tab.tell("Emulation.setDeviceMetricsOverride", **size)
+        tab.resize(1280, 1000)
 
         tab.click(".wait", "#square-1-1", ".wait", ".wait", CREST, "#square-4-3")
         tab.choose_beat(3)

@@ -51,13 +51,12 @@ def hold_still(tab):
         tab.evaluate("new Promise(requestAnimationFrame)")
 
 
-def resize(tab, width, height):
+def repaint_at_size(tab, width, height):
     def canvas_width():
         return tab.evaluate("document.querySelector('canvas').width")
 
     before = canvas_width()
-    size = {"width": width, "height": height, "deviceScaleFactor": 1, "mobile": False}
-    tab.tell("Emulation.setDeviceMetricsOverride", **size)
+    tab.resize(width, height)
     assert becomes_true(lambda: canvas_width() != before), "the canvas kept its size"
 
 
@@ -82,14 +81,14 @@ def difference(first, second):
 def expect_whole_picture(is_moving, is_hidden):
     """After a reset, the canvas shows just what it does when it's painted from nothing."""
     with open_pond("14", WITH_GPU) as tab:
-        resize(tab, 900, 300)
+        repaint_at_size(tab, 900, 300)
         if not is_moving:
             hold_still(tab)
         reset_graphics(tab, is_hidden)
         hold_still(tab)
         after_reset = pixels(tab)
-        resize(tab, 900, 350)
-        resize(tab, 900, 300)
+        repaint_at_size(tab, 900, 350)
+        repaint_at_size(tab, 900, 300)
         error = difference(after_reset, pixels(tab))
         assert error <= ROUNDING, f"a color is out by {error}, with {is_moving=} {is_hidden=}"
 

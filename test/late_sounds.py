@@ -3,9 +3,9 @@
 
 import time
 
-from support.chromium import becomes_true, open_pond
+from support.chromium import becomes_true
 from support.listening import listen_after, sounds, stays_silent
-from support.phone import a_wait_has_only_its_own_sound, one_beat_from_winning
+from support.phone import a_wait_has_only_its_own_sound, pond_6_one_beat_from_winning
 
 # Each of these wins, and keeps some or all of the chime from playing.
 
@@ -84,5 +84,5 @@ for cut_short in [
     the_player_leaves_and_comes_back,
 ]:
     print(cut_short.__name__)
-    with open_pond("6") as first:
-        nothing_is_held_over(one_beat_from_winning(first), cut_short)
+    with pond_6_one_beat_from_winning() as tab:
+        nothing_is_held_over(tab, cut_short)

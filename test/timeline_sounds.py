@@ -1,7 +1,7 @@
 #!/usr/bin/env python3
 """The timeline and Remove touch are silent, except for a win, and Redo isn't. A page test can't hear."""
 
-from support.chromium import open_pond
+from support.chromium import CREST, TROUGH, open_pond
 from support.listening import sounds, start_listening, stays_silent
 
 
@@ -35,8 +35,7 @@ def a_win_on_the_timeline_has_its_chime(tab):
 
 
 def removing_a_touch_is_silent_even_if_the_line_then_wins(tab):
-    crest, trough = ".finger:has(.crest)", ".finger:has(.trough)"
-    tab.click(crest, "#square-2-2", ".wait", trough, "#square-1-3", crest, "#square-3-1")
+    tab.click(CREST, "#square-2-2", ".wait", TROUGH, "#square-1-3", CREST, "#square-3-1")
     tab.choose_beat(0)
     hush(tab)
     tab.click(".removal button:enabled")

@@ -13,6 +13,8 @@ import time
 
 FOLDER = "/games/moon/"
 
+CREST, TROUGH = ".finger:has(.crest)", ".finger:has(.trough)"
+
 
 def skip(reason):
     with open(os.environ["SKIP_FILE"], "w") as file:
@@ -103,23 +105,28 @@ class Tab:
         assert becomes_true(lambda: self.evaluate(f"!!{element}")), f"there's no {selector}"
         return self.evaluate(f"{element}.getBoundingClientRect().toJSON()")
 
-    def click(self, *selectors):
-        for selector in selectors:
-            self.click_along(self.box(selector), 0.5)
+    def point_along(self, selector, share=0.5):
+        """The point that's this share of the way across an element, and halfway down it."""
+        box = self.box(selector)
+        return {"x": box["x"] + box["width"] * share, "y": box["y"] + box["height"] / 2}
 
-    def click_along(self, box, share):
-        point = {"x": box["x"] + box["width"] * share, "y": box["y"] + box["height"] / 2}
-        for step in ["mousePressed", "mouseReleased"]:
-            self.tell("Input.dispatchMouseEvent", type=step, button="left", clickCount=1, **point)
+    def click(self, *selectors, share=0.5, button="left", count=1):
+        """A count of 2 makes it the second half of a double click."""
+        for selector in selectors:
+            mouse = {"button": button, "clickCount": count, **self.point_along(selector, share)}
+            for step in ["mousePressed", "mouseReleased"]:
+                self.tell("Input.dispatchMouseEvent", type=step, **mouse)
+
+    def resize(self, width, height, is_mobile=False):
+        size = {"width": width, "height": height, "deviceScaleFactor": 1, "mobile": is_mobile}
+        self.tell("Emulation.setDeviceMetricsOverride", **size)
 
     def become_phone(self):
-        size = {"width": 390, "height": 760, "deviceScaleFactor": 1, "mobile": True}
-        self.tell("Emulation.setDeviceMetricsOverride", **size)
+        self.resize(390, 760, is_mobile=True)
         self.tell("Emulation.setTouchEmulationEnabled", enabled=True)
 
     def put_finger(self, selector, share=0.5, step="touchStart"):
-        box = self.box(selector)
-        point = {"x": box["x"] + box["width"] * share, "y": box["y"] + box["height"] / 2}
+        point = self.point_along(selector, share)
         self.tell("Input.dispatchTouchEvent", type=step, touchPoints=[point])
 
     def lift_finger(self, step="touchEnd"):
@@ -130,9 +137,8 @@ class Tab:
         self.lift_finger()
 
     def choose_beat(self, beat):
-        slider = "document.querySelector('[role=slider]')"
-        box = self.evaluate(f"{slider}.getBoundingClientRect().toJSON()")
-        self.click_along(box, beat / int(self.evaluate(f"{slider}.ariaValueMax")))
+        end = int(self.evaluate("document.querySelector('[role=slider]').ariaValueMax"))
+        self.click("[role=slider]", share=beat / end)
 
     def press(self, code, key, modifiers=0):
         """Presses the key in the position `code`, on a layout where it types `key`."""
@@ -146,6 +152,9 @@ class Tab:
         """The ripples, the touches, the par and the beat."""
         self.evaluate("new Promise(requestAnimationFrame)")
         return self.evaluate("Array.from(document.querySelectorAll('.score dd'), it => +it.textContent)")
+
+    def touches(self):
+        return self.figures()[1]
 
     def beat(self):
         return self.figures()[3]
