@@ -1,6 +1,9 @@
-import test_tabs { css }
+import test_tabs { BrowserTab, css, role }
 import ./helpers { crest, trough }
-import ./tab { advice, choose_pond, hold, open_pond, perform, score, still_first_pond, wait_beats }
+import ./tab {
+  advice, beats_of, choose_pond, hold, open_pond, perform, score, square, still_first_pond,
+  wait_beats,
+}
 
 with test_tabs
 
@@ -116,4 +119,47 @@ test "choosing a pond that has just been won starts it afresh, with nothing to r
   still_first_pond(tab)
   choose_pond(tab, "First Ring. Best 1, par 1")
   expect score(tab) == "4 0 1 0" and tab.is_disabled("Redo")
+}
+
+fn chosen_wave(tab: BrowserTab) -> Text { tab.texts(css("[aria-pressed=true]")).join("") }
+
+test "Next pond changes the title and keeps the chosen wave, and a reload chooses Trough" {
+  tab = open_pond("/?pond=2")
+  expect tab.title() == "The Other Hand · Mend the Moon’s Reflection"
+  tab.click("Crest")
+  wait_beats(tab, 4)
+  tab.click(square(1, 1))
+  expect score(tab) == "0 1 1 5"
+  tab.click("Next pond")
+  expect score(tab) == "8 0 2 0" and tab.title() == "Two Rings · Mend the Moon’s Reflection"
+  expect chosen_wave(tab) == "Crest"
+  tab.reload()
+  expect chosen_wave(tab) == "Trough"
+}
+
+test "a click with Shift sends the other wave, and leaves the choice as it was" {
+  tab = open_pond("/?pond=3")
+  wait_beats(tab, 2)
+  tab.click(square(1, 3))
+  tab.key_down("shift")
+  tab.click(square(3, 1))
+  tab.key_up("shift")
+  expect score(tab) == "0 2 2 4" and tab.is_visible(role(:img, "The moon is whole"))
+  tab.click("Undo")
+  expect score(tab) == "4 1 2 3" and beats_of(tab, ".mark.crest.remembered") == [3]
+  expect chosen_wave(tab) == "Trough"
+}
+
+test "a hint outlasts choosing the open pond, but not a reload" {
+  tab = open_pond("/?pond=3")
+  tab.click("Hint")
+  wait_beats(tab, 1)
+  hint = "Wait 1 beat, then touch the firefly’s square (row 4, column 2) with a trough."
+  expect advice(tab) == hint
+  choose_pond(tab, "Two Rings. Par 2")
+  expect score(tab) == "8 0 2 1" and advice(tab) == hint
+  tab.reload()
+  expect score(tab) == "8 0 2 1"
+  expect advice(tab)
+    == "Every touch takes a beat, so the other ripples move on. If a ring slips by, undo."
 }

@@ -83,6 +83,16 @@ test "a mistyped address and damaged scores both lead to the first pond" {
   expect tab.address() == "/?pond=1" and score(tab) == "4 0 1 0"
 }
 
+test "a save that drops a field of the scores keeps a copy of the old text" {
+  tab = open_pond("/?pond=3")
+  stored = `{"fewest_touches":{"5":9},"level":7}`
+  tab.store(:local, "progress", stored)
+  tab.visit("/?pond=1")
+  still_first_pond(tab)
+  expect tab.stored(:local, "progress") == `{"fewest_touches":{"5":9,"1":1}}`
+  expect tab.stored(:local, "progress.replaced") == stored
+}
+
 test "scores from two tabs are both kept" {
   first = open_pond("/?pond=1")
   second = open_pond("/?pond=2")

@@ -2,7 +2,9 @@
 import test_tabs { BrowserTab, css, role, wait }
 import ./keys
 import ./helpers { crest }
-import ./tab { Device, beat, hold, middle, open_pond, perform, press_at, square, visit_afresh }
+import ./tab {
+  Device, beat, heading, hold, middle, open_pond, perform, press_at, square, visit_afresh,
+}
 
 with test_tabs
 
@@ -119,4 +121,25 @@ test "a press in the same place soon counts again, however many came before" {
     press_at(tab, device, x, y)
     expect tab.is_visible(label)
   }
+}
+
+test "just after a dialog closes, a click 8 pixels away does nothing, and one 14 away counts" {
+  (drift, beats) = each((8.0, 0), (14.0, 1))
+  tab = open_pond("/?pond=3", device: :laptop)
+  (x, y) = close_ponds_over(tab, :laptop, "Wait a beat")
+  wait(150ms)
+  press_at(tab, :laptop, x + drift, y)
+  expect beat(tab) == beats
+}
+
+test "just after a dialog closes, a tap 45 pixels away does nothing, and one 60 away counts" {
+  (drift, is_counted) = each((45.0, false), (60.0, true))
+  tab = open_pond("/?pond=3", device: :phone)
+  tab.tap("Ponds")
+  wait(1s)
+  (x, y) = middle(tab.bounding_box("Nightly Pond. Par 4"))
+  press_at(tab, :phone, x, y)
+  wait(150ms)
+  press_at(tab, :phone, x + drift, y)  // The timeline is there.
+  expect heading(tab)[1] == "Nightly Pond" and (beat(tab) > 0) == is_counted
 }

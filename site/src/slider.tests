@@ -179,6 +179,15 @@ test "on a phone everything fits, and the timeline stays put, through hints and 
   }
 }
 
+test "each beat has a tick, until there are more than 60" {
+  set_time_limit(120s)
+  tab = open_pond("/?pond=3")
+  wait_beats(tab, 60)
+  expect tab.is_visible("Beat 60 of 60") and tab.count(css(".tick")) == 61
+  wait_beats(tab, 1)
+  expect tab.is_visible("Beat 61 of 61") and tab.count(css(".tick")) == 0
+}
+
 test "on a long line, a mark is left out only where one of its own wave is drawn" {
   marks =
     List.filled_by(100, beat => Mark { beat, wave: if beat == 50 { :trough } else { :crest } })
