@@ -1,7 +1,7 @@
 // The pond's sounds, which are all made on the spot.
 import browser
 import storage
-import ./game { Game }
+import ./game { Arrival, Game }
 import ./water { Touch }
 
 live preference = storage.slot("is_sound_on", true, on.outside_change: hush_if_off())
@@ -64,18 +64,17 @@ task follow_finger {
   window.on_pointercancel(_ => @is_finger_down = false, capture: true)
 }
 
-// A move that wins has the chime too.
-pub fn sound_last_move(game: Game) {
-  before = game.water_at(game.beat() - 1)
-  notes = match game.moves()[game.beat() - 1] {
-    :wait => lap(game.beat())
-    :touch(touch) => drip(touch, before.canceled_by(touch).size)
+// Only a move that's made has notes of its own, but a win has the chime however it was reached.
+pub fn sound(arrival: Arrival, game: Game) {
+  notes = match arrival {
+    :made(:wait) => lap(game.beat())
+    :made(:touch(touch)) => drip(touch, game.water_at(game.beat() - 1).canceled_by(touch).size)
+    :undone(_) | :jumped => []
   }
 
-  play(if game.is_won() { notes + moonrise() } else { notes })
+  tune = if game.is_won() { notes + moonrise() } else { notes }
+  if not tune.is_empty() { play(tune) }
 }
-
-pub fn sound_win() { play(moonrise()) }
 
 // A wait is a soft lap against the bank.
 fn lap(beat: Int) -> List<Note> {

@@ -21,6 +21,9 @@ pub type Game {
   }
   claim is_history(@waters, @line)
 
+// How a game came to the position that it's in. A jump is any way that isn't one move.
+pub type Arrival = made(Move) | undone(Move) | jumped
+
 pub fn Game.new(take pond: Pond) -> Game {
   claim identical(result.pond, pond) and result.line.is_empty() and not result.is_won()
 

@@ -6,7 +6,7 @@ import storage
 import time
 import ./basin { Square }
 import ./chimes
-import ./game { Game }
+import ./game { Arrival, Game }
 import ./hint { Hint, hint_for }
 import ./kept
 import ./place { Place }
@@ -54,25 +54,23 @@ task follow_address {
   restart on @asked_for
 
   wanted = place_to_open()
-  if wanted != @place { begin(wanted) }
+  if wanted != @place { open(wanted) }
   if @asked_for is some(key) and key != "" and Place.parse(key) is none { @is_stand_in = true }
   if @asked_for != wanted.key() { router.replace("?pond={wanted.key()}") }
 }
 
 // Back may wake this page from the browser's memory, after the game has gone on in another.
 task reopen_on_return {
-  window.on_pageshow(event => if event.persisted { begin(@place) })
+  window.on_pageshow(event => if event.persisted { open(@place) })
 }
 
-fn begin(new_place: Place) {
+fn open(new_place: Place) {
   // Opening a pond never changes the game that was left there.
   claim Storage.set never called
 
   @place = new_place
   @game = kept.game_at(new_place)
-  @is_stand_in = false
-  @requested_hint = none
-  @motion.cut()
+  show(:jumped)
 }
 
 pub fn go_to(destination: Place) {
@@ -89,8 +87,7 @@ pub fn go_to(destination: Place) {
 // Unlike Start over, this remembers nothing. A won game isn't kept, so there's none to discard.
 fn start_afresh() {
   @game = Game(@game.pond)
-  @is_stand_in = false
-  @motion.cut()
+  show(:jumped)
 }
 
 // A seed that's short enough to read out to a friend.
@@ -109,22 +106,32 @@ pub fn touch(square: Square, wave: Wave) { make(:touch(Touch { square, wave })) 
 pub fn wait() { make(:wait) }
 
 fn make(move: Move) {
-  if not @game.play(move) { return }
-  beat_changed()
-  if @game.is_won() or not is_still_good(@requested_hint, move) { @requested_hint = none }
-  @motion.show_move(@game.water_at(@game.beat() - 1), move)
-  chimes.sound_last_move(@game)
+  if @game.play(move) { beat_changed(:made(move)) }
+}
+
+// All that follows when the player changes the beat, by any route.
+fn beat_changed(arrival: Arrival) {
+  kept.update(@place, @game)
+  show(arrival)
+  chimes.sound(arrival, @game)
   if @game.is_won() { save_score(@place.key(), @game) }
 }
 
-fn beat_changed() {
-  kept.update(@place, @game)
+// Brings the rest of the page up to date with a new position, whether it was played or opened.
+fn show(arrival: Arrival) {
   @is_stand_in = false
+  if not outlasts(@requested_hint, arrival) { @requested_hint = none }
+  match arrival {
+    :made(move) => @motion.show_move(@game.water_at(@game.beat() - 1), move)
+    :undone(move) => @motion.show_undo(@game.water(), move)
+    :jumped => @motion.cut()
+  }
 }
 
 // A hint lasts through the waits that it asks for.
-fn is_still_good(given: Hint?, move: Move) -> Bool {
-  move == :wait and given is some(:touch_at(_, beat)) and beat >= @game.beat()
+fn outlasts(given: Hint?, arrival: Arrival) -> Bool {
+  :made(:wait) = arrival else return false
+  given is some(:touch_at(_, beat)) and beat >= @game.beat() and not @game.is_won()
 }
 
 // Kept games never crowd out a score. If there's no room for it, they're given up until there is.
@@ -137,8 +144,8 @@ fn save_score(key: Str, finished: Game) {
 
 pub fn undo() {
   move = copy @game.moves().last() else return
-  seek(@game.beat() - 1)
-  @motion.show_undo(@game.water(), move)
+  @game.seek(@game.beat() - 1)
+  beat_changed(:undone(move))
 }
 
 pub fn redo() {
@@ -160,17 +167,8 @@ pub fn start_over() { choose_beat(0) }
 // The moves on the way are neither shown nor heard, but a win is a win.
 pub fn choose_beat(beat: Int) {
   if beat == @game.beat() { return }
-  seek(beat)
-  @motion.cut()
-  if not @game.is_won() { return }
-  chimes.sound_win()
-  save_score(@place.key(), @game)
-}
-
-fn seek(beat: Int) {
-  @requested_hint = none
   @game.seek(beat)
-  beat_changed()
+  beat_changed(:jumped)
 }
 
 // If the hint that's showing says to go back, asking again does so.
