@@ -6,9 +6,11 @@ import ./double_press
 import ./help { Help }
 import ./kept
 import ./keys
+import ./notice { Notice }
 import ./picker { Picker }
 import ./picture { Picture }
 import ./play
+import ./scores
 import ./slider { Timeline }
 import ./squares { Squares }
 import ./words
@@ -20,7 +22,7 @@ const config = site.Config { base: "./" }
 claim never uses Storage.set except [
   kept.update,
   kept.give_up_oldest,
-  play.save_score,
+  scores.save,
   chimes.toggle,
 ]
 
@@ -39,10 +41,7 @@ view Page() {
     <div class="stage">
       <Picture/>
       <Squares/>
-      // Unlike a status, an alert is announced even if it arrives with the page.
-      if play.is_stand_in {
-        <p class="stand-in" role="alert">"There’s no pond at that address, so here is another."</p>
-      }
+      <Notice/>
     </div>
     <p class="advice" role="status">{words.remark(play.place, play.game, play.hint)}</p>
     <Score/>

@@ -3,6 +3,7 @@ import icons { Icon }
 import ./emblems { Moon, Ring }
 import ./play
 import ./progress { phase_for }
+import ./scores
 import ./water { Wave }
 import ./words
 
@@ -79,7 +80,7 @@ view Moves() {
 
 // The button isn't where Wait was, since one press of Wait too many would then leave the pond.
 view Onward() {
-  live best = play.scores.best(play.place.key())
+  live best = scores.best(play.place)
 
   <button class="next primary" on.click={play.go_on()}>
     "Next pond"

@@ -5,6 +5,7 @@ import ./panel { Panel }
 import ./place { Place, garden_places }
 import ./play
 import ./progress { phase_for }
+import ./scores
 import ./wild { Depth }
 import ./words
 
@@ -42,7 +43,7 @@ pub view Picker(on.close) {
 }
 
 view Tile(place: Place, on.pick) {
-  live best = play.scores.best(place.key())
+  live best = scores.best(place)
   live par = place.pond().par()
   live summary = if @best is some(count) { "Best {count}, par {@par}" } else { "Par {@par}" }
 

@@ -1,6 +1,7 @@
 // The canvas, which is painted afresh at each frame in which something has moved.
 import browser
 import ./aim
+import ./animation
 import ./paint/scene { Scene }
 import ./play
 import ./water { Touch }
@@ -31,14 +32,14 @@ fn animate(canvas: HTMLCanvasElement) {
   var last_frame: F64? = none
   loop {
     now = await Window.next_frame()
-    if last_frame is some(last) and now - last < idle_frame_ms and play.motion.is_idle() {
+    if last_frame is some(last) and now - last < idle_frame_ms and animation.motion.is_idle() {
       continue
     }
 
     // A hidden tab gets no frames, so a long gap counts as a short one.
     seconds = min(now - (last_frame else now), 250.0) / 1000.0
     last_frame = now
-    play.animate(seconds, Window.matches_media("(prefers-reduced-motion: reduce)"))
+    animation.advance(play.game, seconds, Window.matches_media("(prefers-reduced-motion: reduce)"))
 
     next = current_scene()
     pixels = (F64(canvas.client_width) * window.device_pixel_ratio).to_int_clamped(1, most_pixels)
@@ -58,12 +59,12 @@ fn animate(canvas: HTMLCanvasElement) {
 fn current_scene() -> Scene {
   Scene {
     basin: play.game.water().basin,
-    fronts: play.motion.fronts(play.game.water()),
-    splashes: play.motion.splashes,
+    fronts: animation.motion.fronts(play.game.water()),
+    splashes: animation.motion.splashes,
     aim: aimed_touch(),
     hinted: play.hinted_square,
-    unrest: play.motion.unrest,
-    time: play.motion.time,
+    unrest: animation.motion.unrest,
+    time: animation.motion.time,
   }
 }
 

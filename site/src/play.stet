@@ -2,30 +2,21 @@
 import browser
 import locale
 import router
-import storage
 import time
+import ./animation
 import ./basin { Square }
 import ./chimes
 import ./game { Arrival, Game }
 import ./hint { Hint, hint_for }
 import ./kept
+import ./notice
 import ./place { Place }
-import ./progress { Progress }
-import ./shapes/motion { Motion }
-import ./shapes/reflection { unrest_of }
+import ./scores
 import ./water { Move, Touch, Wave }
-
-live saved = storage.slot("progress", Progress())
-pub live scores = @saved.value
 
 live asked_for = router.query("pond")
 pub var place = place_to_open()
 pub var game = kept.game_at(@place)
-pub var motion = Motion(1.0)
-
-// Whether this pond was opened in place of an address that names none, and hasn't been played
-// since.
-pub var is_stand_in = false
 
 // The wave that the next touch sends.
 pub var finger = Wave.trough
@@ -46,7 +37,7 @@ pub fn tonight() -> Place {
 }
 
 fn place_to_open() -> Place {
-  Place.parse(@asked_for else "") else @scores.first_unfinished() else tonight()
+  Place.parse(@asked_for else "") else scores.first_unfinished() else tonight()
 }
 
 // The address always names the pond, so that it can be shared, and so that Back and Reload work.
@@ -55,7 +46,7 @@ task follow_address {
 
   wanted = place_to_open()
   if wanted != @place { open(wanted) }
-  if @asked_for is some(key) and key != "" and Place.parse(key) is none { @is_stand_in = true }
+  if @asked_for is some(key) and key != "" and Place.parse(key) is none { notice.show() }
   if @asked_for != wanted.key() { router.replace("?pond={wanted.key()}") }
 }
 
@@ -114,32 +105,20 @@ fn beat_changed(arrival: Arrival) {
   kept.update(@place, @game)
   show(arrival)
   chimes.sound(arrival, @game)
-  if @game.is_won() { save_score(@place.key(), @game) }
+  if @game.is_won() { scores.save(@place, @game) }
 }
 
 // Brings the rest of the page up to date with a new position, whether it was played or opened.
 fn show(arrival: Arrival) {
-  @is_stand_in = false
+  notice.dismiss()
   if not outlasts(@requested_hint, arrival) { @requested_hint = none }
-  match arrival {
-    :made(move) => @motion.show_move(@game.water_at(@game.beat() - 1), move)
-    :undone(move) => @motion.show_undo(@game.water(), move)
-    :jumped => @motion.cut()
-  }
+  animation.follow(arrival, @game)
 }
 
 // A hint lasts through the waits that it asks for.
 fn outlasts(given: Hint?, arrival: Arrival) -> Bool {
   :made(:wait) = arrival else return false
   given is some(:touch_at(_, beat)) and beat >= @game.beat() and not @game.is_won()
-}
-
-// Kept games never crowd out a score. If there's no room for it, they're given up until there is.
-fn save_score(key: Str, finished: Game) {
-  loop {
-    @saved.change(it => it.record(key, finished))
-    if not @saved.has_failed or not kept.give_up_oldest() { return }
-  }
 }
 
 pub fn undo() {
@@ -156,7 +135,7 @@ pub fn redo() {
 // The beat doesn't change, so nor does a hint, the notice or the picture.
 pub fn remove_touch() {
   // No score is recorded, and all that's written is a kept game.
-  claim save_score never called
+  claim scores.save never called
   claim before Storage.set(_, name, _) { name.starts_with("game/") }
 
   if @game.remove_touch() { kept.update(@place, @game) }
@@ -176,10 +155,4 @@ pub fn ask_for_hint() {
   if @game.is_won() { return }
   if @hint is some(:go_back(beat)) { choose_beat(beat) }
   @requested_hint = hint_for(@game)
-}
-
-// Moves the picture on by a frame. The game itself never sees this time.
-pub fn animate(seconds: F64, is_motion_reduced: Bool) {
-  unrest = unrest_of(@game.water(), @game.pond.start)
-  if is_motion_reduced { @motion.settle(unrest) } else { @motion.advance(seconds, unrest) }
 }
