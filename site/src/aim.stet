@@ -1,7 +1,10 @@
-// The square that the player is pointing at, with the mouse or with the arrow keys.
+// The touch that the player is lining up: its wave, and the square that the mouse or the arrow keys
+// are pointing at.
 import ./basin { Direction, Square }
 import ./play
+import ./water { Wave }
 
+pub var chosen_wave = Wave.trough
 pub var target: Square? = none
 
 // The one square that Tab stops on. It's kept inside the grid when a smaller pond is opened.
@@ -12,6 +15,8 @@ fn within_pond(square: Square) -> Square {
   last = play.game.water().basin.size - 1
   Square { x: square.x.clamp(0, last), y: square.y.clamp(0, last) }
 }
+
+pub fn choose_wave(wave: Wave) { @chosen_wave = wave }
 
 pub fn point_at(square: Square) { @target = square }
 

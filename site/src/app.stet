@@ -1,6 +1,7 @@
 import icons { Icon }
 import site
 import ./chimes
+import ./coach
 import ./controls { Buttons, Controls, RemoveTouch, Score }
 import ./double_press
 import ./help { Help }
@@ -43,7 +44,7 @@ view Page() {
       <Squares/>
       <Notice/>
     </div>
-    <p class="advice" role="status">{words.remark(play.place, play.game, play.hint)}</p>
+    <p class="advice" role="status">{words.remark(play.place, play.game, coach.hint)}</p>
     <Score/>
     <div class="planning">
       <Timeline/>

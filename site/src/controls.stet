@@ -1,5 +1,8 @@
 // The score, and the buttons that play.
 import icons { Icon }
+import ./address
+import ./aim
+import ./coach
 import ./emblems { Moon, Ring }
 import ./play
 import ./progress { phase_for }
@@ -59,12 +62,12 @@ pub view Controls() {
       // The second half of a double click would go back before the player had seen the offer.
       <button
         class="ghost"
-        class.urged={play.hint is some(:go_back(_))}
+        class.urged={coach.hint is some(:go_back(_))}
         disabled={play.game.is_won()}
-        on.click={if event.click_count <= 1 { play.ask_for_hint() }}
+        on.click={if event.click_count <= 1 { coach.ask() }}
       >
         <Icon name={icons.sparkles}/>
-        if play.hint is some(:go_back(_)) { "Go back" } else { "Hint" }
+        if coach.hint is some(:go_back(_)) { "Go back" } else { "Hint" }
       </button>
     </div>
   </Buttons>
@@ -82,7 +85,7 @@ view Moves() {
 view Onward() {
   live best = scores.best(play.place)
 
-  <button class="next primary" on.click={play.go_on()}>
+  <button class="next primary" on.click={address.go_on()}>
     "Next pond"
     <Icon name={icons.arrow_right}/>
   </button>
@@ -95,8 +98,8 @@ view Onward() {
 view Finger(wave: Wave, label: Str) {
   <button
     class="finger"
-    aria-pressed={if play.finger == wave { "true" } else { "false" }}
-    on.click={play.choose(wave)}
+    aria-pressed={if aim.chosen_wave == wave { "true" } else { "false" }}
+    on.click={aim.choose_wave(wave)}
   >
     <Ring wave={wave}/>
     {label}

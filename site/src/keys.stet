@@ -1,8 +1,10 @@
 // The keyboard's shortcuts. The help lists them from the same table that runs them.
 import unicode
 import widgets/shortcuts { Command, Listener }
+import ./address
 import ./aim
 import ./basin { Direction }
+import ./coach
 import ./play
 
 table Action | label: Str                   | keys: Str   | repeats_when_held: Bool {
@@ -33,13 +35,13 @@ pub fn press(event: KeyEvent) {
   if event.repeat and not chosen.repeats_when_held { return }
   match chosen {
     :wait => play.wait()
-    :swap => play.choose(play.finger.opposite())
+    :swap => aim.choose_wave(aim.chosen_wave.opposite())
     :undo => play.undo()
     :redo => play.redo()
     :delete | :backspace => play.remove_touch()
     :start_over => play.start_over()
-    :hint => play.ask_for_hint()
-    :next => if play.game.is_won() { play.go_on() }
+    :hint => coach.ask()
+    :next => if play.game.is_won() { address.go_on() }
   }
 }
 

@@ -1,5 +1,6 @@
 // The dialog for choosing a pond.
 import icons { Icon }
+import ./address
 import ./emblems { Moon }
 import ./panel { Panel }
 import ./place { Place, garden_places }
@@ -10,10 +11,10 @@ import ./wild { Depth }
 import ./words
 
 pub view Picker(on.close) {
-  var tonight = play.tonight()
+  var tonight = address.tonight()
 
   fn pick(place: Place) {
-    play.go_to(place)
+    address.go_to(place)
     on.close()
   }
 
@@ -31,7 +32,7 @@ pub view Picker(on.close) {
         <button
           class="tile plain"
           aria-label="A new {depth.name} pond"
-          on.click={pick(:wild(depth, play.fresh_seed()))}
+          on.click={pick(:wild(depth, address.fresh_seed()))}
         >
           <Icon name={icons.shuffle}/>
           <span>{depth.label}</span>

@@ -2,6 +2,7 @@
 import browser
 import ./aim
 import ./animation
+import ./coach
 import ./paint/scene { Scene }
 import ./play
 import ./water { Touch }
@@ -62,7 +63,7 @@ fn current_scene() -> Scene {
     fronts: animation.motion.fronts(play.game.water()),
     splashes: animation.motion.splashes,
     aim: aimed_touch(),
-    hinted: play.hinted_square,
+    hinted: coach.hinted_square,
     unrest: animation.motion.unrest,
     time: animation.motion.time,
   }
@@ -70,7 +71,7 @@ fn current_scene() -> Scene {
 
 fn aimed_touch() -> Touch? {
   square = try aim.target
-  if play.can_touch(square) { Touch { square, wave: play.finger } } else { none }
+  if play.can_touch(square) { Touch { square, wave: aim.chosen_wave } } else { none }
 }
 
 fn resize(canvas: HTMLCanvasElement, pixels: Int) {

@@ -31,7 +31,7 @@ view Cell(square: Square) {
   var is_repeat = false
 
   fn touch(is_swapped: Bool) {
-    play.touch(square, if is_swapped { play.finger.opposite() } else { play.finger })
+    play.touch(square, if is_swapped { aim.chosen_wave.opposite() } else { aim.chosen_wave })
   }
 
   <div
