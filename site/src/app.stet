@@ -20,12 +20,7 @@ const config = site.Config { base: "./" }
 
 // Other pages share the host's storage, so only these write to it. The first two claim that they
 // touch only a pond's game, and the others each save one slot.
-claim never uses Storage.set except [
-  kept.update,
-  kept.give_up_oldest,
-  scores.save,
-  chimes.toggle,
-]
+claim never uses Storage.set except [kept.update, kept.give_up_oldest, scores.save, chimes.toggle]
 
 type Overlay = picker | help
 

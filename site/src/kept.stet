@@ -9,7 +9,7 @@ const prefix = "game/"
 
 type Entry { place: Place, serial: Int }
 
-spec fn names_a_game(name: Str) -> Bool {
+pub spec fn names_a_game(name: Str) -> Bool {
   any place: Place { name == "game/" + place.key() }
 }
 

@@ -64,7 +64,7 @@ pub fn start_over() { choose_beat(0) }
 pub fn remove_touch() {
   // No score is recorded, and all that's written is a kept game.
   claim scores.save never called
-  claim before Storage.set(_, name, _) { name.starts_with("game/") }
+  claim before Storage.set(_, name, _) { kept.names_a_game(name) }
 
   if @game.remove_touch() { kept.update(@place, @game) }
 }

@@ -46,7 +46,9 @@ view Cell(square: Square) {
     on.mousedown={@is_repeat = event.click_count > 1}
     on.keydown={
       @is_repeat = event.repeat
-      if event.key == "Enter" and not event.repeat and not keys.is_left_to_browser(event) { touch(event.shift) }
+      if event.key == "Enter" and not event.repeat and not keys.is_left_to_browser(event) {
+        touch(event.shift)
+      }
     }
     on.pointerenter={if not event.touch { aim.point_at(square) }}
     on.pointerleave={aim.leave(square)}

@@ -5,10 +5,10 @@ import ./water { Move }
 
 // With no size, the window is 1280 by 800.
 pub table Device | has_touch_screen: Bool | size: (Int, Int)? {
-  desktop | false | none
-  laptop | false | (1366, 650)
-  tablet | true | none
-  phone | true | (390, 760)
+  desktop        | false                  | none
+  laptop         | false                  | (1366, 650)
+  tablet         | true                   | none
+  phone          | true                   | (390, 760)
 }
 
 // Every frame is really painted, so the tests ask for few, and for no needless motion.
@@ -63,7 +63,9 @@ pub fn wait_beats(tab: BrowserTab, count: Int) {
   for _ in 0..count { tab.click("Wait a beat") }
 }
 
-pub fn middle(box: BoundingBox) -> (F64, F64) { (box.x + box.width / 2.0, box.y + box.height / 2.0) }
+pub fn middle(box: BoundingBox) -> (F64, F64) {
+  (box.x + box.width / 2.0, box.y + box.height / 2.0)
+}
 
 // Clicks or taps a point of the window, whatever is there.
 pub fn press_at(tab: BrowserTab, device: Device, x: F64, y: F64) {
