@@ -1,6 +1,5 @@
 import icons { Icon }
 import site
-import ./chimes
 import ./coach
 import ./controls { Buttons, Controls, RemoveTouch, Score }
 import ./double_press
@@ -13,6 +12,7 @@ import ./picture { Picture }
 import ./play
 import ./scores
 import ./slider { Timeline }
+import ./sound
 import ./squares { Squares }
 import ./words
 
@@ -20,7 +20,7 @@ const config = site.Config { base: "./" }
 
 // Other pages share the host's storage, so only these write to it. The first two claim that they
 // touch only a pond's game, and the others each save one slot.
-claim never uses Storage.set except [kept.update, kept.give_up_oldest, scores.save, chimes.toggle]
+claim never uses Storage.set except [kept.update, kept.give_up_oldest, scores.save, sound.toggle]
 
 type Overlay = picker | help
 
@@ -61,10 +61,10 @@ view Masthead() {
       </button>
       <button
         class="ghost icon"
-        aria-label={if chimes.is_on { "Turn sound off" } else { "Turn sound on" }}
-        on.click={chimes.toggle()}
+        aria-label={if sound.is_on { "Turn sound off" } else { "Turn sound on" }}
+        on.click={sound.toggle()}
       >
-        <Icon name={if chimes.is_on { icons.volume_2 } else { icons.volume_x }}/>
+        <Icon name={if sound.is_on { icons.volume_2 } else { icons.volume_x }}/>
       </button>
       <button class="ghost icon" aria-label="How to play" on.click={@overlay = :help}>
         <Icon name={icons.circle_question_mark}/>

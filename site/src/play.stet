@@ -2,13 +2,14 @@
 import ./address
 import ./animation
 import ./basin { Square }
-import ./chimes
 import ./coach
 import ./game { Arrival, Game }
 import ./kept
 import ./notice
 import ./place { Place }
 import ./scores
+import ./sound
+import ./tunes { tune_for }
 import ./water { Move, Touch, Wave }
 
 pub var place = address.place_to_open()
@@ -73,7 +74,7 @@ pub fn remove_touch() {
 fn beat_changed(arrival: Arrival) {
   kept.update(@place, @game)
   show(arrival)
-  chimes.sound(arrival, @game)
+  sound.make(tune_for(arrival, @game))
   if @game.is_won() { scores.save(@place, @game) }
 }
 
