@@ -2,7 +2,6 @@ import icons { Icon }
 import site
 import ./coach
 import ./controls { Buttons, Controls, RemoveTouch, Score }
-import ./double_press
 import ./help { Help }
 import ./kept
 import ./keys

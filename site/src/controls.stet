@@ -5,6 +5,7 @@ import ./aim
 import ./coach
 import ./emblems { Moon, Ring }
 import ./play
+import ./presses
 import ./progress { phase_for }
 import ./scores
 import ./water { Wave }
@@ -64,7 +65,7 @@ pub view Controls() {
         class="ghost"
         class.urged={coach.hint is some(:go_back(_))}
         disabled={play.game.is_won()}
-        on.click={if event.click_count <= 1 { coach.ask() }}
+        on.click={if presses.is_first_click(event) { coach.ask() }}
       >
         <Icon name={icons.sparkles}/>
         if coach.hint is some(:go_back(_)) { "Go back" } else { "Hint" }

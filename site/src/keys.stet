@@ -6,17 +6,18 @@ import ./aim
 import ./basin { Direction }
 import ./coach
 import ./play
+import ./presses
 
-table Action | label: Str                   | keys: Str   | repeats_when_held: Bool {
-  wait       | "Wait a beat"                | "space"     | true
-  swap       | "Swap crest and trough"      | "x"         | false
-  undo       | "Undo"                       | "z"         | true
-  redo       | "Redo"                       | "y"         | true
-  delete     | "Remove touch"               | "delete"    | false
-  backspace  | "Remove touch"               | "backspace" | false
-  start_over | "Start over"                 | "r"         | false
-  hint       | "Hint"                       | "h"         | false
-  next       | "Next pond, once it’s still" | "n"         | false
+pub table Action | label: Str                   | keys: Str {
+  wait           | "Wait a beat"                | "space"
+  swap           | "Swap crest and trough"      | "x"
+  undo           | "Undo"                       | "z"
+  redo           | "Redo"                       | "y"
+  delete         | "Remove touch"               | "delete"
+  backspace      | "Remove touch"               | "backspace"
+  start_over     | "Start over"                 | "r"
+  hint           | "Hint"                       | "h"
+  next           | "Next pond, once it’s still" | "n"
 }
 
 pub const commands = Action.all.map(id => Command { id, label: id.label, keys: id.keys })
@@ -32,7 +33,7 @@ pub fn press(event: KeyEvent) {
   }
 
   chosen = @listener.press(KeyEvent { ..event, key: meant_by(event) }, commands) else return
-  if event.repeat and not chosen.repeats_when_held { return }
+  if not presses.shortcut_counts(event, chosen) { return }
   match chosen {
     :wait => play.wait()
     :swap => aim.choose_wave(aim.chosen_wave.opposite())

@@ -1,6 +1,43 @@
-// A double click or tap that closes a dialog is one press. Its second half would land on whatever
-// the dialog had covered, so it's stopped at the window, before any control hears it.
+// A double click or a held key is one press. Wait, Undo, Redo and the timeline's keys are the
+// exceptions, and count each.
+//
+// Most buttons need nothing from here, since a second press does no more than the first. This has
+// the rule for the shortcuts, for Hint, for the pond's squares, and for closing a dialog.
 import browser
+import ./keys { Action }
+
+pub fn shortcut_counts(event: KeyEvent, chosen: Action) -> Bool {
+  not event.repeat or chosen is :wait | :undo | :redo
+}
+
+pub fn is_first_click(event: PointerEvent) -> Bool { event.click_count <= 1 }
+
+// A cell that takes a click, a right click or Enter, but not a second half or a repeat, which would
+// waste a touch. `on.press` is told whether it was a right click, or had Shift held.
+pub view PressableCell(is_tab_stop: Bool, on.press: Bool, ...div) {
+  // A contextmenu event doesn't say whether it's a repeat, so this is noted from the press before.
+  var is_repeat = false
+
+  fn key_down(event: KeyEvent) {
+    @is_repeat = event.repeat
+    if event.repeat or keys.is_left_to_browser(event) { return }
+    if event.key == "Enter" { on.press(event.shift) }
+  }
+
+  <div
+    ...
+    role="gridcell"
+    tabindex={if is_tab_stop { 0 } else { -1 }}
+    on.click={if is_first_click(event) { on.press(event.shift) }}
+    on.contextmenu.prevent={if not @is_repeat { on.press(true) }}
+    on.pointerdown={@is_repeat = false}
+    on.mousedown={@is_repeat = not is_first_click(event)}
+    on.keydown={key_down(event)}
+  ></div>
+}
+
+// The rest is for dialogs. The second half of a double click or tap that closes one would land on
+// whatever it had covered, so it's stopped at the window, before any control hears it.
 
 // The longest pause in a double press, on most systems.
 const longest_pause = 500ms
