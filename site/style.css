@@ -30,7 +30,7 @@ body, .night {
     "stage ." 1fr
     "stage heading" auto
     "stage advice" auto
-    "stage score" auto
+    "stage figures" auto
     "stage timeline" auto
     "stage controls" auto
     "stage ." 1.3fr
@@ -63,7 +63,7 @@ body, .night {
 .squares :focus-visible { border-radius: 50%; outline: 2px solid var(--moonlight); outline-offset: 0 }
 
 /* This lies over the bank, so that nothing moves under a finger when it goes. */
-.stand-in {
+.notice {
   position: absolute;
   inset: auto 0 88%;
   width: fit-content;
@@ -89,7 +89,7 @@ body, .night {
 .menu button { padding-inline: 0.5rem; color: var(--mist) }
 
 .heading { grid-area: heading }
-.heading p, .score dt { font-size: 0.72rem; letter-spacing: 0.1em; text-transform: uppercase; color: var(--mist) }
+.heading p, .figures dt { font-size: 0.72rem; letter-spacing: 0.1em; text-transform: uppercase; color: var(--mist) }
 .heading h2 { font: 400 2.15rem/1.25 var(--serif); letter-spacing: 0 }
 
 /* The advice keeps its height whatever it says, so that the buttons never move under a finger. */
@@ -101,8 +101,8 @@ body, .night {
   color: #cfdae4;
 }
 
-.score {
-  grid-area: score;
+.figures {
+  grid-area: figures;
   display: grid;
   grid-template-columns: repeat(4, 1fr);
   gap: 0;
@@ -112,9 +112,9 @@ body, .night {
   text-align: center;
 }
 
-.score div { display: block }
-.score dd { margin: 0; font: 1.7rem/1.2 var(--serif); font-variant-numeric: lining-nums tabular-nums }
-.score .over { color: #ff9f8a }
+.figures div { display: block }
+.figures dd { margin: 0; font: 1.7rem/1.2 var(--serif); font-variant-numeric: lining-nums tabular-nums }
+.figures .over { color: #ff9f8a }
 
 /* The gap keeps a press that's just past the timeline's end off the button, which can't be undone. */
 .planning { grid-area: timeline; display: grid; grid-template-columns: 1fr 3.5rem; gap: 0.9rem }
@@ -131,17 +131,17 @@ body, .night {
 }
 
 .controls { grid-area: controls; display: grid; gap: 0.6rem; margin-top: 0.8rem; touch-action: manipulation }
-.fingers { display: grid; grid-template-columns: 1fr 1fr; gap: 0.6rem }
+.waves { display: grid; grid-template-columns: 1fr 1fr; gap: 0.6rem }
 .tools { display: grid; grid-template-columns: 1fr 1fr 1.4fr 1.25fr }
 .tools button { gap: 0.3rem; min-height: 2.75rem; padding-inline: 0; color: var(--mist) }
 .tools .urged { color: var(--firefly) }
 
-.finger, .wait, .next, .best { min-height: 3.25rem; font-size: 1rem }
-.finger { border: 1px solid var(--line); background: none; color: var(--mist) }
-.finger:has(.crest) { --wave: var(--crest) }
-.finger:has(.trough) { --wave: var(--trough) }
+.wave, .wait, .next, .best { min-height: 3.25rem; font-size: 1rem }
+.wave { border: 1px solid var(--line); background: none; color: var(--mist) }
+.wave:has(.crest) { --wave: var(--crest) }
+.wave:has(.trough) { --wave: var(--trough) }
 
-.finger[aria-pressed="true"] {
+.wave[aria-pressed="true"] {
   border-color: var(--wave);
   box-shadow: inset 0 0 0 1px var(--wave);
   background: color-mix(in srgb, var(--wave) 13%, transparent);
@@ -174,7 +174,7 @@ dialog::backdrop { background: rgb(3 8 14 / 0.7) }
       "heading" auto
       "stage" 1fr
       "advice" auto
-      "score" auto
+      "figures" auto
       "timeline" auto
       "controls" auto
       / minmax(0, 30rem);
@@ -190,19 +190,19 @@ dialog::backdrop { background: rgb(3 8 14 / 0.7) }
   .masthead { padding-top: 0.4rem }
   .heading h2 { font-size: 1.5rem }
   .advice { min-height: 4.4em; margin: 0; font-size: 1rem; line-height: 1.35 }
-  .score { margin-bottom: 0.4rem; padding-block: 0.3rem }
-  .score dd { font-size: 1.25rem }
+  .figures { margin-bottom: 0.4rem; padding-block: 0.3rem }
+  .figures dd { font-size: 1.25rem }
   .controls { grid-template-columns: 2fr 1.05fr; gap: 0.1rem 0.4rem; margin-top: 0.4rem }
-  .fingers { gap: 0.4rem }
-  .finger, .wait, .next, .best { min-height: 2.75rem }
-  .finger, .wait { padding-inline: 0.4rem; font-size: 0.95rem }
+  .waves { gap: 0.4rem }
+  .wave, .wait, .next, .best { min-height: 2.75rem }
+  .wave, .wait { padding-inline: 0.4rem; font-size: 0.95rem }
   .best { flex-direction: column; gap: 0.1rem; font-size: 0.85rem; line-height: 1.1 }
   .tools { grid-column: 1 / -1 }
 }
 
 /* A high contrast theme doesn't recolor a drawing or a chosen button, and ours suit a dark page. */
 @media (forced-colors: active) {
-  .finger[aria-pressed="true"] { --wave: Highlight; background: Highlight; color: HighlightText }
+  .wave[aria-pressed="true"] { --wave: Highlight; background: Highlight; color: HighlightText }
   .ring, .moon { --crest: currentColor; --trough: currentColor; --moonlight: currentColor }
   .ring .stem, .moon .rim { stroke: currentColor; stroke-opacity: 1 }
 

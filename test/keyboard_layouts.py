@@ -47,7 +47,7 @@ def effect(tab, is_won, position, key, modifiers=0):
     for _ in range(5):
         tab.press("Space", " ")
     tab.press("KeyZ", "z")
-    tab.evaluate("document.querySelector('.finger').click()")
+    tab.evaluate("document.querySelector('.wave').click()")
     if is_won:
         tab.evaluate("document.querySelector('#square-1-1').click()")
     before = screen(tab)

@@ -16,7 +16,7 @@ pub fn tonight() -> Place {
 }
 
 pub fn place_to_open() -> Place {
-  Place.parse(@asked_for else "") else scores.first_unfinished() else tonight()
+  Place.parse(@asked_for else "") else scores.first_never_stilled() else tonight()
 }
 
 task follow_address {

@@ -1,7 +1,7 @@
 import icons { Icon }
 import site
 import ./coach
-import ./controls { Buttons, Controls, RemoveTouch, Score }
+import ./controls { Buttons, Controls, Figures, RemoveTouch }
 import ./help { Help }
 import ./kept
 import ./keys
@@ -39,7 +39,7 @@ view Page() {
       <Notice/>
     </div>
     <p class="advice" role="status">{words.remark(play.place, play.game, coach.hint)}</p>
-    <Score/>
+    <Figures/>
     <div class="planning">
       <Timeline/>
       <RemoveTouch/>

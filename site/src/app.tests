@@ -1,24 +1,24 @@
 import test_tabs { css, role, wait }
-import ./tab { label_of, open_pond, score, square, wait_beats }
+import ./tab { figures, label_of, open_pond, square, wait_beats }
 
 with test_tabs
 
 test "the first pond is stilled by a trough in the ring, after two beats" {
   tab = open_pond("/")
-  expect score(tab) == "4 0 1 0" and tab.is_visible(role(:img, "The moon is in pieces"))
+  expect figures(tab) == "4 0 1 0" and tab.is_visible(role(:img, "The moon is in pieces"))
   expect label_of(tab, 0, 2) == "row 3, column 1: crest going right"
   wait_beats(tab, 2)
   expect label_of(tab, 0, 2) == "row 3, column 1: water"
   expect label_of(tab, 2, 2)
     == "row 3, column 3: crest going up, crest going right, crest going down, crest going left"
   tab.click(square(2, 2))
-  expect score(tab) == "0 1 1 3" and tab.is_visible(role(:img, "The moon is whole"))
+  expect figures(tab) == "0 1 1 3" and tab.is_visible(role(:img, "The moon is whole"))
 }
 
 test "the water doesn't move while the player thinks" {
   tab = open_pond("/")
   wait(5s)
-  expect score(tab) == "4 0 1 0" and label_of(tab, 0, 2) == "row 3, column 1: crest going right"
+  expect figures(tab) == "4 0 1 0" and label_of(tab, 0, 2) == "row 3, column 1: crest going right"
 }
 
 test "the wrong wave doubles the ring, and Undo takes that back" {
@@ -26,10 +26,10 @@ test "the wrong wave doubles the ring, and Undo takes that back" {
   wait_beats(tab, 2)
   tab.click("Crest")
   tab.click(square(2, 2))
-  expect score(tab) == "8 1 1 3"
+  expect figures(tab) == "8 1 1 3"
   expect label_of(tab, 3, 2) == "row 3, column 4: crest of 2 going right"
   tab.click("Undo")
-  expect score(tab) == "4 0 1 2"
+  expect figures(tab) == "4 0 1 2"
 }
 
 test "a right click sends the other wave, and leaves the choice as it was" {
@@ -42,19 +42,19 @@ test "a right click sends the other wave, and leaves the choice as it was" {
 test "touching the bank does nothing, and nor does touching a pond that's still" {
   tab = open_pond("/")
   tab.click(square(0, 0))
-  expect score(tab) == "4 0 1 0"
+  expect figures(tab) == "4 0 1 0"
   wait_beats(tab, 2)
   tab.double_click(square(2, 2))
-  expect score(tab) == "0 1 1 3"
+  expect figures(tab) == "0 1 1 3"
 }
 
 test "Start over goes back to the first beat, where there's nothing to undo" {
   tab = open_pond("/")
   tab.click(square(1, 1))
   wait_beats(tab, 1)
-  expect score(tab) == "8 1 1 2" and tab.is_enabled("Undo")
+  expect figures(tab) == "8 1 1 2" and tab.is_enabled("Undo")
   tab.click("Start over")
-  expect score(tab) == "4 0 1 0" and tab.is_disabled("Undo")
+  expect figures(tab) == "4 0 1 0" and tab.is_disabled("Undo")
 }
 
 test "the help lists the keys, and leaves the game as it was" {
@@ -63,7 +63,7 @@ test "the help lists the keys, and leaves the game as it was" {
   tab.click("How to play")
   expect tab.is_visible("Swap crest and trough")
   tab.click("Close")
-  expect not tab.is_visible("Swap crest and trough") and score(tab) == "4 0 1 1"
+  expect not tab.is_visible("Swap crest and trough") and figures(tab) == "4 0 1 1"
 }
 
 test "the help explains the timeline, Redo, Remove touch and the arrowheads, and fits a phone" {
@@ -108,7 +108,7 @@ test "a tap on a touch screen is one touch" {
   tab = open_pond("/?pond=2", device: :tablet, is_motion_reduced: false)
   tab.tap("Crest")
   tab.tap(square(2, 2))
-  expect score(tab) == "8 1 1 1" and label_of(tab, 2, 3) == "row 4, column 3: crest going down"
+  expect figures(tab) == "8 1 1 1" and label_of(tab, 2, 3) == "row 4, column 3: crest going down"
 }
 
 test "random clicks and keys never break the page" {

@@ -1,4 +1,4 @@
-// The text that an unfinished game is kept as. It has only the moves, and the rules work out the
+// The text that a game under way is kept as. It has only the moves, and the rules work out the
 // water again, so no text can bring back a game that couldn't have been played.
 import json { Json }
 import ./game { Game }
@@ -20,8 +20,7 @@ pub fn text_for(game: Game, serial: Int) -> Text {
 // A game whose number can't be read counts as the oldest.
 pub fn serial_of(text: Str) -> u32 { json.try_decode<Heading>(text)?.serial else 0 }
 
-// The game to carry on with, which is a new one unless the text has an unfinished game of this
-// pond.
+// The game to carry on with, which is a new one unless the text has a game under way on this pond.
 pub fn game_from(text: Str?, pond: Pond) -> Game {
   claim identical(result.pond, pond) and not result.is_won()
 
@@ -31,7 +30,7 @@ pub fn game_from(text: Str?, pond: Pond) -> Game {
 fn read_game(text: Str?, pond: Pond) -> Game? {
   bookmark = try json.try_decode<Bookmark>(try text)
   game = try Game.replay(pond, bookmark.moves + bookmark.remembered, bookmark.moves.size)
-  if game.is_unfinished() { game } else { none }
+  if game.is_under_way() { game } else { none }
 }
 
 pub proof fn a_game_comes_back_as_it_was_left(game: Game, serial: Int) {

@@ -18,7 +18,7 @@ test "text with remembered moves gives its whole line, even one that ends in a w
   expect game.moves() == [:wait] and game.remembered() == [:wait, trough(1, 3), crest(3, 1)]
 }
 
-test "any unfinished game comes back from its text" (whims: List<Whim>, back: u8) {
+test "any game that isn't won comes back from its text" (whims: List<Whim>, back: u8) {
   var game = Game(two_rings())
   for whim in whims { _ = game.play(whim.move()) }
   game.seek(game.beat() - Int(back) % (game.beat() + 1))

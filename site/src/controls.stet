@@ -1,4 +1,4 @@
-// The score, and the buttons that play.
+// The four figures, and the buttons that play.
 import icons { Icon }
 import ./address
 import ./aim
@@ -11,8 +11,8 @@ import ./scores
 import ./water { Wave }
 import ./words
 
-pub view Score() {
-  <dl class="score">
+pub view Figures() {
+  <dl class="figures">
     <div><dt>"Ripples"</dt><dd>"{play.game.water().ripple_count()}"</dd></div>
     <div>
       <dt>"Touches"</dt>
@@ -75,9 +75,9 @@ pub view Controls() {
 }
 
 view Moves() {
-  <div class="fingers" role="group" aria-label="What a touch sends">
-    <Finger wave={:crest} label="Crest"/>
-    <Finger wave={:trough} label="Trough"/>
+  <div class="waves" role="group" aria-label="What a touch sends">
+    <WaveButton wave={:crest} label="Crest"/>
+    <WaveButton wave={:trough} label="Trough"/>
   </div>
   <button class="wait primary" on.click={play.wait()}>"Wait a beat"</button>
 }
@@ -96,9 +96,9 @@ view Onward() {
   </p>
 }
 
-view Finger(wave: Wave, label: Str) {
+view WaveButton(wave: Wave, label: Str) {
   <button
-    class="finger"
+    class="wave"
     aria-pressed={if aim.chosen_wave == wave { "true" } else { "false" }}
     on.click={aim.choose_wave(wave)}
   >

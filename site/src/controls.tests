@@ -1,7 +1,7 @@
 import test_tabs { BrowserTab, css, role }
 import ./helpers { crest, trough }
 import ./tab {
-  advice, beats_of, choose_pond, hold, open_pond, perform, score, square, still_first_pond,
+  advice, beats_of, choose_pond, figures, hold, open_pond, perform, square, still_first_pond,
   wait_beats,
 }
 
@@ -19,7 +19,7 @@ test "the first pond talks a newcomer through it, and through a mistake" {
   wait_beats(tab, 1)
   expect advice(tab) == "Now touch the firefly’s square (row 3, column 3) with a trough."
   perform(tab, [trough(2, 2)])
-  expect score(tab) == "0 1 1 3" and tab.is_disabled("Hint")
+  expect figures(tab) == "0 1 1 3" and tab.is_disabled("Hint")
 }
 
 test "a hint counts down, and goes once its beat has passed" {
@@ -39,9 +39,9 @@ test "a hint takes nothing back until it's asked to" {
   perform(tab, [:wait, :wait, trough(1, 3), trough(2, 2), :wait])
   tab.click("Hint")
   expect advice(tab) == "The firefly sees no way to par from here, but it does from 2 beats ago."
-  expect score(tab) == "8 2 2 5"
+  expect figures(tab) == "8 2 2 5"
   tab.click("Go back")
-  expect score(tab) == "4 1 2 3"
+  expect figures(tab) == "4 1 2 3"
   expect advice(tab) == "Now touch the firefly’s square (row 2, column 4) with a crest."
 }
 
@@ -49,7 +49,7 @@ test "a double click on Hint, or holding H, asks once and takes nothing back" {
   tab = open_pond("/?pond=3")
   perform(tab, [:wait, :wait, trough(1, 3), trough(2, 2), :wait])
   if each("mouse", "keyboard") == "mouse" { tab.double_click("Hint") } else { hold(tab, "h") }
-  expect score(tab) == "8 2 2 5"
+  expect figures(tab) == "8 2 2 5"
   expect advice(tab) == "The firefly sees no way to par from here, but it does from 2 beats ago."
 }
 
@@ -79,19 +79,19 @@ test "Redo brings back what Start over took, until a different move is made" {
   expect tab.is_disabled("Redo")
   perform(tab, [:wait, :wait, trough(1, 3)])
   tab.click("Start over")
-  expect score(tab) == "8 0 2 0"
+  expect figures(tab) == "8 0 2 0"
   tab.click("Redo")
   perform(tab, [:wait, trough(0, 0)])
-  expect score(tab) == "8 0 2 2"
+  expect figures(tab) == "8 0 2 2"
 
   // The touch is made with its own wave, whichever is chosen now.
   tab.click("Crest")
   tab.click("Redo")
-  expect score(tab) == "4 1 2 3" and tab.is_disabled("Redo")
+  expect figures(tab) == "4 1 2 3" and tab.is_disabled("Redo")
   tab.click("Undo")
   wait_beats(tab, 1)
   tab.press("y")
-  expect score(tab) == "8 0 2 3" and tab.is_disabled("Redo")
+  expect figures(tab) == "8 0 2 3" and tab.is_disabled("Redo")
 }
 
 test "Redo brings back what a hint took, and the hint goes once its beat has passed" {
@@ -100,10 +100,10 @@ test "Redo brings back what a hint took, and the hint goes once its beat has pas
   wait_beats(tab, 2)
   tab.click("Hint")
   tab.click("Go back")
-  expect score(tab) == "12 0 3 1"
+  expect figures(tab) == "12 0 3 1"
   expect advice(tab) == "Now touch the firefly’s square (row 5, column 4) with a crest."
   tab.click("Redo")
-  expect score(tab) == "12 0 3 2" and advice(tab) == lesson
+  expect figures(tab) == "12 0 3 2" and advice(tab) == lesson
 }
 
 test "a hint counts down through a wait that's redone" {
@@ -118,7 +118,7 @@ test "choosing a pond that has just been won starts it afresh, with nothing to r
   tab = open_pond("/")
   still_first_pond(tab)
   choose_pond(tab, "First Ring. Best 1, par 1")
-  expect score(tab) == "4 0 1 0" and tab.is_disabled("Redo")
+  expect figures(tab) == "4 0 1 0" and tab.is_disabled("Redo")
 }
 
 fn chosen_wave(tab: BrowserTab) -> Text { tab.texts(css("[aria-pressed=true]")).join("") }
@@ -129,9 +129,9 @@ test "Next pond changes the title and keeps the chosen wave, and a reload choose
   tab.click("Crest")
   wait_beats(tab, 4)
   tab.click(square(1, 1))
-  expect score(tab) == "0 1 1 5"
+  expect figures(tab) == "0 1 1 5"
   tab.click("Next pond")
-  expect score(tab) == "8 0 2 0" and tab.title() == "Two Rings · Mend the Moon’s Reflection"
+  expect figures(tab) == "8 0 2 0" and tab.title() == "Two Rings · Mend the Moon’s Reflection"
   expect chosen_wave(tab) == "Crest"
   tab.reload()
   expect chosen_wave(tab) == "Trough"
@@ -144,9 +144,9 @@ test "a click with Shift sends the other wave, and leaves the choice as it was" 
   tab.key_down("shift")
   tab.click(square(3, 1))
   tab.key_up("shift")
-  expect score(tab) == "0 2 2 4" and tab.is_visible(role(:img, "The moon is whole"))
+  expect figures(tab) == "0 2 2 4" and tab.is_visible(role(:img, "The moon is whole"))
   tab.click("Undo")
-  expect score(tab) == "4 1 2 3" and beats_of(tab, ".mark.crest.remembered") == [3]
+  expect figures(tab) == "4 1 2 3" and beats_of(tab, ".mark.crest.remembered") == [3]
   expect chosen_wave(tab) == "Trough"
 }
 
@@ -157,9 +157,9 @@ test "a hint outlasts choosing the open pond, but not a reload" {
   hint = "Wait 1 beat, then touch the firefly’s square (row 4, column 2) with a trough."
   expect advice(tab) == hint
   choose_pond(tab, "Two Rings. Par 2")
-  expect score(tab) == "8 0 2 1" and advice(tab) == hint
+  expect figures(tab) == "8 0 2 1" and advice(tab) == hint
   tab.reload()
-  expect score(tab) == "8 0 2 1"
+  expect figures(tab) == "8 0 2 1"
   expect advice(tab)
     == "Every touch takes a beat, so the other ripples move on. If a ring slips by, undo."
 }

@@ -86,7 +86,7 @@ pub fn Game.is_won(self) -> Bool {
   @water().is_still()
 }
 
-pub fn Game.is_unfinished(self) -> Bool { not @line.is_empty() and not @is_won() }
+pub fn Game.is_under_way(self) -> Bool { not @line.is_empty() and not @is_won() }
 
 // Returns false, and lets no time pass, for a touch on dry ground or a move after the pond is won.
 pub fn Game.play(edit self, move: Move) -> Bool {

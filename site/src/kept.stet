@@ -1,4 +1,4 @@
-// The unfinished games that are kept in the browser. Each has an entry of its own, so that neither
+// The games under way that are kept in the browser. Each has an entry of its own, so that neither
 // a tab on another pond nor a damaged entry can lose it.
 import ./bookmark
 import ./game { Game }
@@ -44,7 +44,7 @@ pub fn update(place: Place, game: Game) {
     }
   }
 
-  if not game.is_unfinished() { return discard(place) }
+  if not game.is_under_way() { return discard(place) }
 
   others = newest_first().filter(entry => entry.place != place)
   serial = (others.first()?.serial else 0) + 1

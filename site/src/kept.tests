@@ -2,28 +2,30 @@ import json
 import random
 import test_tabs { BrowserTab, css, role }
 import ./helpers { crest, garden_game, trough }
-import ./tab { beat, choose_pond, heading, open_pond, perform, score, still_first_pond, wait_beats }
+import ./tab {
+  beat, choose_pond, figures, heading, open_pond, perform, still_first_pond, wait_beats,
+}
 import ./water { Move }
 
 with test_tabs
 
-fn score_after_reload(tab: BrowserTab) -> Text {
+fn figures_after_reload(tab: BrowserTab) -> Text {
   tab.reload()
-  score(tab)
+  figures(tab)
 }
 
 test "a game outlasts a reload, and choosing its pond again, and being started over" {
   tab = open_pond("/?pond=3")
   perform(tab, [:wait, :wait, trough(1, 3)])
-  expect score(tab) == "4 1 2 3" and score_after_reload(tab) == "4 1 2 3"
+  expect figures(tab) == "4 1 2 3" and figures_after_reload(tab) == "4 1 2 3"
   choose_pond(tab, "Two Rings. Par 2")
-  expect score(tab) == "4 1 2 3" and tab.count(role(:dialog)) == 0
+  expect figures(tab) == "4 1 2 3" and tab.count(role(:dialog)) == 0
   tab.click("Undo")
-  expect score(tab) == "8 0 2 2" and score_after_reload(tab) == "8 0 2 2"
+  expect figures(tab) == "8 0 2 2" and figures_after_reload(tab) == "8 0 2 2"
   tab.click("Start over")
-  expect tab.stored_keys(:local) == ["game/3"] and score_after_reload(tab) == "8 0 2 0"
+  expect tab.stored_keys(:local) == ["game/3"] and figures_after_reload(tab) == "8 0 2 0"
   for _ in 0..3 { tab.click("Redo") }
-  expect score(tab) == "4 1 2 3" and tab.is_disabled("Redo")
+  expect figures(tab) == "4 1 2 3" and tab.is_disabled("Redo")
 }
 
 test "a line that ends in a win earns no score until it's played to its end" {
@@ -32,7 +34,7 @@ test "a line that ends in a win earns no score until it's played to its end" {
   tab.store(:local, "game/1", `{"serial":1,"moves":["wait"],"remembered":` + winning + "}")
   tab.visit("/?pond=1")
   tab.click("Redo")
-  expect score(tab) == "4 0 1 2" and tab.stored_keys(:local) == ["game/1"]
+  expect figures(tab) == "4 0 1 2" and tab.stored_keys(:local) == ["game/1"]
   tab.click("Redo")
   expect tab.is_visible("Best: 1 touch") and tab.stored_keys(:local) == ["progress"]
 }
@@ -44,7 +46,7 @@ test "R at beat 0 keeps the remembered moves, and doesn't replace another tab's 
   second = open_pond("/?pond=3")
   wait_beats(second, 2)
   first.press("r")
-  expect first.is_enabled("Redo") and score_after_reload(second) == "8 0 2 2"
+  expect first.is_enabled("Redo") and figures_after_reload(second) == "8 0 2 2"
 }
 
 test "each pond has its own game, and a won game leaves only its score" {
@@ -52,16 +54,17 @@ test "each pond has its own game, and a won game leaves only its score" {
   perform(tab, [:wait, :wait, trough(1, 3)])
   choose_pond(tab, "Stepping Stones. Par 3")
   wait_beats(tab, 1)
-  expect score(tab) == "12 0 3 1"
+  expect figures(tab) == "12 0 3 1"
   tab.back()
-  expect heading(tab)[1] == "Two Rings" and score(tab) == "4 1 2 3"
+  expect heading(tab)[1] == "Two Rings" and figures(tab) == "4 1 2 3"
   perform(tab, [crest(3, 1)])
   expect tab.is_visible(role(:img, "The moon is whole")) and tab.is_visible("Best: 2 touches")
-  expect tab.stored_keys(:local) == ["game/4", "progress"] and score_after_reload(tab) == "8 0 2 0"
+  expect tab.stored_keys(:local) == ["game/4", "progress"]
+    and figures_after_reload(tab) == "8 0 2 0"
   tab.click("Ponds")
   expect tab.is_visible("Two Rings. Best 2, par 2")
   tab.click("Stepping Stones. Par 3")
-  expect score(tab) == "12 0 3 1"
+  expect figures(tab) == "12 0 3 1"
 }
 
 fn water(tab: BrowserTab) -> List<Text?> {
@@ -93,10 +96,10 @@ test "going back by a hint is kept, and so is undoing a win" {
   perform(tab, [:wait, :wait, trough(1, 3), trough(2, 2), :wait])
   tab.click("Hint")
   tab.click("Go back")
-  expect score_after_reload(tab) == "4 1 2 3"
+  expect figures_after_reload(tab) == "4 1 2 3"
   perform(tab, [crest(3, 1)])
   tab.click("Undo")
-  expect score_after_reload(tab) == "4 1 2 3"
+  expect figures_after_reload(tab) == "4 1 2 3"
 }
 
 test "the bare address and Next pond carry on with a game too" {
@@ -105,10 +108,10 @@ test "the bare address and Next pond carry on with a game too" {
   tab.visit("/?pond=1")
   wait_beats(tab, 2)
   tab.visit("/")
-  expect score(tab) == "4 0 1 2"
+  expect figures(tab) == "4 0 1 2"
   perform(tab, [trough(2, 2)])
   tab.click("Next pond")
-  expect score(tab) == "4 0 1 3" and tab.address() == "/?pond=2"
+  expect figures(tab) == "4 0 1 3" and tab.address() == "/?pond=2"
 }
 
 test "tabs on different ponds don't lose each other's games" {
@@ -117,7 +120,7 @@ test "tabs on different ponds don't lose each other's games" {
   wait_beats(first, 2)
   wait_beats(second, 1)
   wait_beats(first, 1)
-  expect score_after_reload(first) == "8 0 2 3" and score_after_reload(second) == "12 0 3 1"
+  expect figures_after_reload(first) == "8 0 2 3" and figures_after_reload(second) == "12 0 3 1"
 }
 
 test "tabs on the same pond play on undisturbed, and the latest change is kept" {
@@ -132,7 +135,7 @@ test "tabs on the same pond play on undisturbed, and the latest change is kept" 
   wait_beats(second, 1)
   choose_pond(first, "Two Rings. Par 2")
   expect beat(first) == 3 and beat(second) == 1
-  expect score_after_reload(first) == "8 0 2 1"
+  expect figures_after_reload(first) == "8 0 2 1"
 }
 
 test "choosing a won pond starts it afresh, but leaves the game that another tab has there" {
@@ -141,7 +144,7 @@ test "choosing a won pond starts it afresh, but leaves the game that another tab
   second = open_pond("/?pond=1")
   wait_beats(second, 2)
   choose_pond(first, "First Ring. Best 1, par 1")
-  expect score(first) == "4 0 1 0" and score_after_reload(second) == "4 0 1 2"
+  expect figures(first) == "4 0 1 0" and figures_after_reload(second) == "4 0 1 2"
 }
 
 test "a damaged game opens at beat 0 and earns no score, and other games are unharmed" {
@@ -152,13 +155,13 @@ test "a damaged game opens at beat 0 and earns no score, and other games are unh
   for text in ["not a game", on_the_bank, won] {
     tab.store(:local, "game/1", text)
     tab.visit("/?pond=1")
-    expect score(tab) == "4 0 1 0" and tab.stored(:local, "progress") is none
+    expect figures(tab) == "4 0 1 0" and tab.stored(:local, "progress") is none
   }
 
   wait_beats(tab, 1)
-  expect score_after_reload(tab) == "4 0 1 1"
+  expect figures_after_reload(tab) == "4 0 1 1"
   tab.visit("/?pond=4")
-  expect score(tab) == "12 0 3 1"
+  expect figures(tab) == "12 0 3 1"
 }
 
 test "play goes on when storage is full, and an earlier beat doesn't come back" {
@@ -166,12 +169,12 @@ test "play goes on when storage is full, and an earlier beat doesn't come back" 
   wait_beats(tab, 1)
   tab.set_storage_full(true)
   perform(tab, [:wait, trough(1, 3)])
-  expect score(tab) == "4 1 2 3" and score_after_reload(tab) == "8 0 2 0"
+  expect figures(tab) == "4 1 2 3" and figures_after_reload(tab) == "8 0 2 0"
 
   wait_beats(tab, 1)
   tab.set_storage_full(false)
   wait_beats(tab, 1)
-  expect score_after_reload(tab) == "8 0 2 2"
+  expect figures_after_reload(tab) == "8 0 2 2"
 }
 
 fn beat_on(tab: BrowserTab, key: Str) -> Int {
@@ -251,7 +254,7 @@ test "a game at beat 0 that has remembered moves counts among the 20" {
 
   tab.click("Undo")
   expect tab.stored(:local, "game/deep-2") is none and tab.stored_keys(:local).size == 20
-  expect score_after_reload(tab) == "8 0 2 0" and tab.is_enabled("Redo")
+  expect figures_after_reload(tab) == "8 0 2 0" and tab.is_enabled("Redo")
 }
 
 test "a game whose number can't be read is the first to go" {
@@ -263,7 +266,7 @@ test "a game whose number can't be read is the first to go" {
   tab.store(:local, "game/4", each("not a game", `{"serial":9223372036854775807,"moves":["wait"]}`))
   wait_beats(tab, 1)
   expect tab.stored(:local, "game/4") is none and tab.stored_keys(:local).size == 20
-  expect score_after_reload(tab) == "8 0 2 1"
+  expect figures_after_reload(tab) == "8 0 2 1"
 }
 
 test "no game is given up for a score that the browser would refuse anyway" {
@@ -272,7 +275,7 @@ test "no game is given up for a score that the browser would refuse anyway" {
   tab.visit("/?pond=1")
   tab.set_storage_full(true)
   still_first_pond(tab)
-  expect score(tab) == "0 1 1 3" and tab.stored_keys(:local) == ["game/3"]
+  expect figures(tab) == "0 1 1 3" and tab.stored_keys(:local) == ["game/3"]
 }
 
 // What one tab should have, in the model below.
@@ -332,7 +335,7 @@ test "two tabs that wander among two ponds always find the game that was changed
       latest[sitting.pond] = sitting
     }
 
-    expect tabs.map(score) == sittings.map(figures_for)
+    expect tabs.map(figures) == sittings.map(figures_for)
     expect tab.is_disabled("Redo") == sittings[which].remembered.is_empty()
   }
 }

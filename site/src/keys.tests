@@ -1,7 +1,7 @@
 import test_tabs { css }
 import ./helpers { trough }
 import ./tab {
-  beat, beats_of, heading, label_of, open_pond, perform, score, square, state, still_first_pond,
+  beat, beats_of, figures, heading, label_of, open_pond, perform, square, state, still_first_pond,
   visit_afresh,
 }
 import ./water { Move }
@@ -14,9 +14,9 @@ test "a pond can be played with the keyboard alone" {
     tab.press(key)
   }
 
-  expect score(tab) == "4 0 1 4" and tab.is_focused(square(1, 1))
+  expect figures(tab) == "4 0 1 4" and tab.is_focused(square(1, 1))
   tab.press("enter")
-  expect score(tab) == "0 1 1 5"
+  expect figures(tab) == "0 1 1 5"
   tab.press("n")
   expect heading(tab) == ["Pond 3 of 15", "Two Rings"]
 }
@@ -27,9 +27,9 @@ test "holding Enter makes one touch, and R starts over" {
   tab.key_down("enter")
   tab.key_repeat("enter")
   tab.key_up("enter")
-  expect score(tab) == "8 1 1 1" and label_of(tab, 2, 4) == "row 5, column 3: trough going down"
+  expect figures(tab) == "8 1 1 1" and label_of(tab, 2, 4) == "row 5, column 3: trough going down"
   tab.press("r")
-  expect score(tab) == "4 0 1 0"
+  expect figures(tab) == "4 0 1 0"
 }
 
 test "Space still waits after a button has been clicked, but presses one that was tabbed to" {
@@ -38,10 +38,10 @@ test "Space still waits after a button has been clicked, but presses one that wa
   tab.press("space")
   tab.click("Undo")
   tab.press("space")
-  expect score(tab) == "4 0 1 2"
+  expect figures(tab) == "4 0 1 2"
   tab.focus("Undo")
   tab.press("space")
-  expect score(tab) == "4 0 1 1"
+  expect figures(tab) == "4 0 1 1"
 }
 
 test "Space waits in a pond that was reached by pressing Enter on Next pond" {
@@ -49,7 +49,7 @@ test "Space waits in a pond that was reached by pressing Enter on Next pond" {
   still_first_pond(tab)
   tab.press_in("Next pond", "enter")
   tab.press("space")
-  expect heading(tab) == ["Pond 2 of 15", "The Other Hand"] and score(tab) == "4 0 1 1"
+  expect heading(tab) == ["Pond 2 of 15", "The Other Hand"] and figures(tab) == "4 0 1 1"
 }
 
 // Pressing a button may remove it or disable it, and then the focus has to go somewhere else.
@@ -87,7 +87,7 @@ test "keys don't reach the pond through a dialog" {
   tab.click("Ponds")
   tab.press("z")
   tab.press("escape")
-  expect score(tab) == "4 0 1 1"
+  expect figures(tab) == "4 0 1 1"
 }
 
 test "Shift and Enter send the other wave, and H asks for a hint" {
@@ -96,7 +96,7 @@ test "Shift and Enter send the other wave, and H asks for a hint" {
   tab.press("shift+enter")
   expect label_of(tab, 2, 4) == "row 5, column 3: crest going down"
   tab.press("h")
-  expect tab.is_visible("Go back") and score(tab) == "8 1 1 1"
+  expect tab.is_visible("Go back") and figures(tab) == "8 1 1 1"
 }
 
 test "Enter with Ctrl, Alt or Meta makes no touch, and forgets no move" {

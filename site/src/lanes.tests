@@ -16,8 +16,8 @@ test "touches that share no lane each need a touch of their own" {
   expect least_touches(played(still, [crest(0, 0), trough(1, 1), :wait, crest(2, 2)])) == 3
 }
 
-// Still water needs none, so these two facts are what make the estimate a true lower bound.
-test "a wait never lowers the estimate, and a touch lowers it by one at most" (whims: List<Whim>) {
+// Still water needs none, so these two facts are what make the bound a true one.
+test "a wait never lowers the bound, and a touch lowers it by one at most" (whims: List<Whim>) {
   water = played(Water.still(mixed_basin()), allowed_moves(whims))
   before = least_touches(water)
   expect least_touches(water.after(:wait)) == before
@@ -28,7 +28,7 @@ test "a wait never lowers the estimate, and a touch lowers it by one at most" (w
   }
 }
 
-test "the estimate is 0 exactly when waiting stills the water" (whims: List<Whim>) {
+test "the bound is 0 exactly when waiting stills the water" (whims: List<Whim>) {
   water = played(Water.still(mixed_basin()), allowed_moves(whims))
   expect (least_touches(water) == 0) == played(water, List.filled(8, Move.wait)).is_still()
 }
@@ -52,7 +52,7 @@ fn Puddle.water(self) -> Water {
   water
 }
 
-test "in any basin, a wait keeps the estimate, and a touch changes it by one at most" (
+test "in any basin, a wait keeps the bound, and a touch changes it by one at most" (
   puddle: Puddle,
 ) {
   water = puddle.water()

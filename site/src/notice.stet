@@ -9,6 +9,6 @@ pub fn dismiss() { @is_showing = false }
 pub view Notice() {
   // Unlike a status, an alert is announced even if it arrives with the page.
   if @is_showing {
-    <p class="stand-in" role="alert">"There’s no pond at that address, so here is another."</p>
+    <p class="notice" role="alert">"There’s no pond at that address, so here is another."</p>
   }
 }

@@ -2,7 +2,7 @@ import test_tabs { BrowserTab, css, role, wait }
 import time
 import ./helpers { crest, trough }
 import ./tab {
-  advice, beat, heading, middle, open_pond, perform, press_at, score, square, state,
+  advice, beat, figures, heading, middle, open_pond, perform, press_at, square, state,
   still_first_pond, wait_beats,
 }
 import ./water { Move }
@@ -15,9 +15,9 @@ test "a stilled pond leads to the next, and a later visit carries on from there"
   expect advice(tab) == "The moon is whole, in 1 touch. It can’t be done in fewer."
   expect heading(tab) == ["Pond 1 of 15", "First Ring"]
   tab.click("Next pond")
-  expect heading(tab) == ["Pond 2 of 15", "The Other Hand"] and score(tab) == "4 0 1 0"
+  expect heading(tab) == ["Pond 2 of 15", "The Other Hand"] and figures(tab) == "4 0 1 0"
   tab.back()
-  expect heading(tab) == ["Pond 1 of 15", "First Ring"] and score(tab) == "4 0 1 0"
+  expect heading(tab) == ["Pond 1 of 15", "First Ring"] and figures(tab) == "4 0 1 0"
   tab.visit("/")
   expect tab.address() == "/?pond=2"
 }
@@ -46,14 +46,14 @@ test "closing the picker leaves the game as it was" {
   tab.click("Ponds")
   expect tab.count(role(:dialog)) == 1
   tab.press("escape")
-  expect tab.count(role(:dialog)) == 0 and score(tab) == "12 0 3 1"
+  expect tab.count(role(:dialog)) == 0 and figures(tab) == "12 0 3 1"
 }
 
 test "the page says when the reeds will do the rest, and the moon is whole only once they have" {
   tab = open_pond("/?pond=6")
   perform(tab, [:wait, :wait, :wait, trough(2, 2)])
   expect advice(tab) == "Every ripple that’s left is bound for the reeds. You need only wait."
-  expect score(tab) == "2 1 1 4" and tab.is_visible(role(:img, "The moon is in pieces"))
+  expect figures(tab) == "2 1 1 4" and tab.is_visible(role(:img, "The moon is in pieces"))
   wait_beats(tab, 1)
   expect tab.is_visible("Best: 1 touch") and tab.is_visible(role(:img, "The moon is whole"))
 }
@@ -80,7 +80,7 @@ test "a mistyped address and damaged scores both lead to the first pond" {
   tab = open_pond("/?pond=3")
   tab.store(:local, "progress", "not what was saved")
   tab.visit("/?pond=99")
-  expect tab.address() == "/?pond=1" and score(tab) == "4 0 1 0"
+  expect tab.address() == "/?pond=1" and figures(tab) == "4 0 1 0"
 }
 
 test "a save that drops a field of the scores keeps a copy of the old text" {
@@ -106,9 +106,9 @@ test "a double click is one touch, and on a pond's tile it touches no water" {
   tab = open_pond("/")
   tab.click("Ponds")
   tab.double_click("Heron’s Corner. Par 4")
-  expect score(tab) == "14 0 4 0"
+  expect figures(tab) == "14 0 4 0"
   tab.double_click(square(3, 3))
-  expect tab.texts(css(".score dd"))[1] == "1"
+  expect tab.texts(css(".figures dd"))[1] == "1"
 }
 
 test "a double click on a pond's tile brings its game back as it was left" {
@@ -156,7 +156,7 @@ test "the garden's last pond leads out to the wild" {
   set_time_limit(120s)
   tab = open_pond("/?pond=15")
   perform(tab, Place.garden(15).pond().way)
-  expect score(tab) == "0 7 7 16" and advice(tab).contains("The garden ends here")
+  expect figures(tab) == "0 7 7 16" and advice(tab).contains("The garden ends here")
   tab.click("Next pond")
   expect heading(tab)[1] == "A Deep Pond"
 }

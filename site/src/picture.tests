@@ -1,6 +1,6 @@
 import test_tabs { BrowserTab, TestColor, css, wait }
 import ./helpers { crest, trough }
-import ./tab { label_of, open_pond, perform, score, square, still_first_pond }
+import ./tab { figures, label_of, open_pond, perform, square, still_first_pond }
 
 with test_tabs
 
@@ -39,7 +39,7 @@ test "the moon gathers when the pond is stilled, and breaks again on Undo" {
   tab = open_pond("/")
   tab.set_reduced_motion(false)
   wait(2s)
-  expect is_moon_cracked(tab) and score(tab) == "4 0 1 0"
+  expect is_moon_cracked(tab) and figures(tab) == "4 0 1 0"
   still_first_pond(tab)
   wait(3s)
   expect not is_moon_cracked(tab)

@@ -1,6 +1,6 @@
 import test_tabs { BrowserTab, css, role }
 import ./helpers { crest, trough }
-import ./tab { advice, choose_pond, heading, label_of, open_pond, perform, score, wait_beats }
+import ./tab { advice, choose_pond, figures, heading, label_of, open_pond, perform, wait_beats }
 
 with test_tabs
 
@@ -10,12 +10,12 @@ test "moves that once stilled a shared pond still do, and the score is saved und
   tab = open_pond("/?pond=deep-4127")
   perform(tab, [:wait, :wait, trough(3, 4), :wait, crest(3, 3)])
   perform(tab, [:wait, :wait, trough(6, 1), trough(4, 2)])
-  expect score(tab) == "0 4 4 9"
+  expect figures(tab) == "0 4 4 9"
 
   tab.visit("/?pond=2027-01-08")
   perform(tab, [:wait, :wait, crest(5, 5), :wait, trough(5, 6), :wait, trough(2, 0)])
   perform(tab, [:wait, crest(6, 2), :wait, :wait, :wait])
-  expect score(tab) == "0 4 4 12"
+  expect figures(tab) == "0 4 4 12"
   expect tab.stored(:local, "progress") == `{"fewest_touches":{"deep-4127":4,"2027-01-08":4}}`
 }
 
@@ -47,9 +47,9 @@ test "the nightly pond changes at the player's own midnight, but not under a gam
   tab = open_pond("/", zone: "Pacific/Kiritimati", after: 59m + 30s)  // It's 23:59:30 there.
   pick_nightly_pond(tab)
   tab.click("Wait a beat")
-  before = score(tab)
+  before = figures(tab)
   test_tabs.wait(40s)
-  expect tab.address() == "/?pond=2027-03-01" and score(tab) == before
+  expect tab.address() == "/?pond=2027-03-01" and figures(tab) == before
   pick_nightly_pond(tab)
   expect tab.address() == "/?pond=2027-03-02" and heading(tab) == ["2027-03-02", "Nightly Pond"]
 }
@@ -71,7 +71,7 @@ test "once the garden is finished, a visit opens the player's own nightly pond" 
 test "a shared night is the same pond in any time zone" {
   tab = open_pond("/", zone: each("Pacific/Honolulu", "Pacific/Kiritimati"))
   tab.visit("/?pond=2027-01-08")
-  expect heading(tab) == ["2027-01-08", "Nightly Pond"] and score(tab) == "12 0 4 0"
+  expect heading(tab) == ["2027-01-08", "Nightly Pond"] and figures(tab) == "12 0 4 0"
   expect label_of(tab, 6, 5) == "row 6, column 7: trough going right, trough going left"
 }
 
@@ -121,7 +121,7 @@ test "the notice shows over a game that has come back, and goes when that's take
   tab = open_pond("/?pond=1")
   wait_beats(tab, 2)
   tab.visit("/?pond=16")
-  expect has_notice(tab) and score(tab) == "4 0 1 2"
+  expect has_notice(tab) and figures(tab) == "4 0 1 2"
   tab.click(each("Undo", "Start over"))
   expect not has_notice(tab)
 }
@@ -131,7 +131,7 @@ test "the notice fits the window, covers no square, and moves nothing when it go
   tab = open_pond("/?pond=16")
   (width, height) = each((360, 640), (844, 390), (1280, 720))
   tab.resize(width, height)
-  notice = tab.bounding_box(css(".stand-in"))
+  notice = tab.bounding_box(css(".notice"))
   expect notice.x >= 0.0 and notice.x + notice.width <= F64(width) and notice.y >= 0.0
   expect notice.y + notice.height <= tab.bounding_box(css(".squares")).y
   before = tab.bounding_boxes(css(".squares, button"))

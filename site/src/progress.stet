@@ -28,8 +28,8 @@ pub fn Progress.record(edit self, key: Str, game: Game) {
   @fewest_touches[key] = min(game.touches(), @best(key) else game.touches())
 }
 
-// Where to carry on: the first garden pond that isn't stilled yet, if there is one.
-pub fn Progress.first_unfinished(self) -> Place? {
+// Where to carry on: the first garden pond that has never been stilled, if there is one.
+pub fn Progress.first_never_stilled(self) -> Place? {
   garden_places().first_where(place => @best(place.key()) is none)
 }
 

@@ -1,7 +1,7 @@
 // Remove touch, as the page does it. Its rules are tested in game.tests and timeline.tests.
 import test_tabs { BrowserTab, css, role }
 import ./helpers { crest, trough }
-import ./tab { advice, beats_of, choose, open_pond, perform, score, square, state }
+import ./tab { advice, beats_of, choose, figures, open_pond, perform, square, state }
 
 with test_tabs
 
@@ -14,16 +14,16 @@ test "it's enabled just on a mark, and leaves a wait that Undo and Redo don't ch
   tab = open_pond("/?pond=3")
   expect tab.is_disabled("Remove touch")
   perform(tab, [:wait, :wait, trough(1, 3)])
-  expect score(tab) == "4 1 2 3" and tab.is_disabled("Remove touch")
+  expect figures(tab) == "4 1 2 3" and tab.is_disabled("Remove touch")
   tab.click("Undo")
   expect state(tab) == "8 0 2 2, Beat 2 of 14" and tab.is_enabled("Remove touch")
   tab.click("Remove touch")
   expect state(tab) == "8 0 2 2, Beat 2 of 12" and marks(tab) == ([], [])
   expect tab.is_disabled("Remove touch")
   tab.click("Redo")
-  expect score(tab) == "8 0 2 3" and tab.is_disabled("Redo")
+  expect figures(tab) == "8 0 2 3" and tab.is_disabled("Redo")
   tab.click("Undo")
-  expect score(tab) == "8 0 2 2" and marks(tab) == ([], [])
+  expect figures(tab) == "8 0 2 2" and marks(tab) == ([], [])
 }
 
 test "a line that's left ending in a win earns no score until it's played" {
@@ -35,7 +35,7 @@ test "a line that's left ending in a win earns no score until it's played" {
   expect state(tab) == "8 0 2 0, Beat 0 of 4" and marks(tab) == ([3], [2])
   expect tab.stored_keys(:local) == ["game/3"]
   choose(tab, 4)
-  expect score(tab) == "0 2 2 4" and tab.is_visible("Best: 2 touches")
+  expect figures(tab) == "0 2 2 4" and tab.is_visible("Best: 2 touches")
   expect tab.is_disabled("Remove touch")
 }
 
@@ -47,7 +47,7 @@ test "taking a touch out of a winning line leaves its best score" {
   tab.click("Remove touch")
   expect state(tab) == "8 0 2 2, Beat 2 of 15"
   choose(tab, 4)
-  expect score(tab) == "4 1 2 4"
+  expect figures(tab) == "4 1 2 4"
   tab.click("Ponds")
   expect tab.is_visible("Two Rings. Best 2, par 2")
 }
@@ -85,7 +85,7 @@ test "the notice for a mistyped address stays, and so does the first pond's coac
   tab.visit("/?pond=16")
   coaching = advice(tab)
   tab.click("Remove touch")
-  expect marks(tab) == ([], []) and advice(tab) == coaching and tab.count(css(".stand-in")) == 1
+  expect marks(tab) == ([], []) and advice(tab) == coaching and tab.count(css(".notice")) == 1
 }
 
 test "a removal is the latest change to its pond, and doesn't disturb another tab" {
@@ -128,7 +128,7 @@ test "a press just past the timeline's end goes to its end, and removes nothing"
 fn open_two_touches() -> BrowserTab {
   tab = open_pond("/?pond=4")
   perform(tab, [:wait, trough(1, 1), :wait, :wait, crest(4, 3)])
-  expect score(tab) == "4 2 3 5"
+  expect figures(tab) == "4 2 3 5"
   tab
 }
 
@@ -143,7 +143,7 @@ test "Delete and Backspace remove a touch from the pond, and the new line is kep
   expect state(tab) == "12 0 3 1, Beat 1 of 16" and marks(tab) == ([4], [])
   choose(tab, 4)
   tab.click("Redo")
-  expect score(tab) == "8 1 3 5"
+  expect figures(tab) == "8 1 3 5"
 }
 
 test "on the timeline, they remove a touch only at its mark" {
@@ -165,7 +165,7 @@ test "with no touch to remove, the keys don't replace another tab's game" {
   second.press("space")
   for key in ["Delete", "Backspace"] { first.press(key) }
   first.reload()
-  expect score(first) == "8 0 2 2"
+  expect figures(first) == "8 0 2 2"
 }
 
 test "the keys remove nothing with Ctrl or Alt, or through a dialog" {
@@ -183,7 +183,7 @@ test "Space presses the button once it's been tabbed to, and then waits" {
   tab.press_in("Timeline", "tab")
   expect tab.is_focused("Remove touch")
   tab.press("space")
-  expect score(tab) == "12 0 3 1" and marks(tab) == ([4], [])
+  expect figures(tab) == "12 0 3 1" and marks(tab) == ([4], [])
   tab.press("space")
-  expect score(tab) == "12 0 3 2" and marks(tab) == ([4], [])
+  expect figures(tab) == "12 0 3 2" and marks(tab) == ([4], [])
 }

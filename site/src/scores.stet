@@ -9,7 +9,7 @@ live saved = storage.slot("progress", Progress())
 
 pub fn best(place: Place) -> Int? { @saved.value.best(place.key()) }
 
-pub fn first_unfinished() -> Place? { @saved.value.first_unfinished() }
+pub fn first_never_stilled() -> Place? { @saved.value.first_never_stilled() }
 
 // Kept games never crowd out a score. If there's no room for it, they're given up until there is.
 pub fn save(place: Place, won: Game) {

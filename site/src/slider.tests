@@ -2,7 +2,7 @@ import test_tabs { css, role }
 import ./helpers { crest, trough }
 import ./place { Place }
 import ./tab {
-  advice, beat, beats_of, choose, choose_pond, open_pond, perform, score, square, state,
+  advice, beat, beats_of, choose, choose_pond, figures, open_pond, perform, square, state,
   visit_afresh, wait_beats, x_of,
 }
 
@@ -84,7 +84,7 @@ test "with the focus, its keys choose a beat and leave the cursor, and the other
   tab = open_pond("/?pond=4")
   perform(tab, [:wait, trough(1, 1), :wait, :wait, crest(4, 3)])
   tab.press_in(square(2, 2), "tab")
-  expect tab.is_focused("Timeline") and score(tab) == "4 2 3 5"
+  expect tab.is_focused("Timeline") and figures(tab) == "4 2 3 5"
   for (key, expected) in [
     ("PageDown", "8 1 3 4"),
     ("PageDown", "12 0 3 1"),
@@ -105,7 +105,7 @@ test "with the focus, its keys choose a beat and leave the cursor, and the other
     ("space", "8 1 3 3"),
   ] {
     tab.press(key)
-    expect (key, score(tab)) == (key, expected)
+    expect (key, figures(tab)) == (key, expected)
   }
 
   expect tab.is_focused("Timeline") and tab.attribute(square(2, 2), "tabindex") == "0"

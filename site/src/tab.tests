@@ -53,10 +53,10 @@ pub fn label_of(tab: BrowserTab, x: Int, y: Int) -> Text {
 }
 
 // The ripples, the touches, the par and the beat.
-pub fn score(tab: BrowserTab) -> Text { tab.texts(css(".score dd")).join(" ") }
+pub fn figures(tab: BrowserTab) -> Text { tab.texts(css(".figures dd")).join(" ") }
 
 pub fn beat(tab: BrowserTab) -> Int {
-  tab.texts(css(".score dd"))[3].to_int() else panic("the beat isn't a number")
+  tab.texts(css(".figures dd"))[3].to_int() else panic("the beat isn't a number")
 }
 
 pub fn wait_beats(tab: BrowserTab, count: Int) {
@@ -115,7 +115,7 @@ pub fn state(tab: BrowserTab) -> Text {
   spoken = tab.attribute("Timeline", "aria-valuetext") else ""
   expect spoken == "Beat {number(tab, "aria-valuenow")} of {number(tab, "aria-valuemax")}"
   expect tab.is_visible(spoken)
-  "{score(tab)}, {spoken}"
+  "{figures(tab)}, {spoken}"
 }
 
 pub fn x_of(tab: BrowserTab, beat: Int) -> F64 {

@@ -28,7 +28,7 @@ test "the nearest marks leave out the one at the present beat" {
   expect earlier_mark(game) == earlier and later_mark(game) == later
 }
 
-// The ticket's words, with every position played by hand from the start.
+// The rules for a game's line in README.md, with every position played by hand from the start.
 data Model { pond: Pond, played: List<Move> = [], remembered: List<Move> = [] }
 
 fn Model.make(edit self, move: Move) {

@@ -13,7 +13,7 @@ import time
 
 FOLDER = "/games/moon/"
 
-CREST, TROUGH = ".finger:has(.crest)", ".finger:has(.trough)"
+CREST, TROUGH = ".wave:has(.crest)", ".wave:has(.trough)"
 
 
 def skip(reason):
@@ -151,7 +151,7 @@ class Tab:
     def figures(self):
         """The ripples, the touches, the par and the beat."""
         self.evaluate("new Promise(requestAnimationFrame)")
-        return self.evaluate("Array.from(document.querySelectorAll('.score dd'), it => +it.textContent)")
+        return self.evaluate("Array.from(document.querySelectorAll('.figures dd'), it => +it.textContent)")
 
     def touches(self):
         return self.figures()[1]
