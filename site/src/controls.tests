@@ -1,8 +1,7 @@
 import test_tabs { BrowserTab, css, role }
 import ./helpers { crest, trough }
 import ./tab {
-  advice, beats_of, choose_pond, figures, hold, open_pond, perform, square, still_first_pond,
-  wait_beats,
+  advice, beats_of, choose_pond, figures, open_pond, perform, square, still_first_pond, wait_beats,
 }
 
 with test_tabs
@@ -43,14 +42,6 @@ test "a hint takes nothing back until it's asked to" {
   tab.click("Go back")
   expect figures(tab) == "4 1 2 3"
   expect advice(tab) == "Now touch the firefly’s square (row 2, column 4) with a crest."
-}
-
-test "a double click on Hint, or holding H, asks once and takes nothing back" {
-  tab = open_pond("/?pond=3")
-  perform(tab, [:wait, :wait, trough(1, 3), trough(2, 2), :wait])
-  if each("mouse", "keyboard") == "mouse" { tab.double_click("Hint") } else { hold(tab, "h") }
-  expect figures(tab) == "8 2 2 5"
-  expect advice(tab) == "The firefly sees no way to par from here, but it does from 2 beats ago."
 }
 
 test "a hint doesn't outlive the position that it was for" {

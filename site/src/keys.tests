@@ -21,13 +21,10 @@ test "a pond can be played with the keyboard alone" {
   expect heading(tab) == ["Pond 3 of 15", "Two Rings"]
 }
 
-test "holding Enter makes one touch, and R starts over" {
+test "R starts over" {
   tab = open_pond("/?pond=2")
-  tab.press("down")
-  tab.key_down("enter")
-  tab.key_repeat("enter")
-  tab.key_up("enter")
-  expect figures(tab) == "8 1 1 1" and label_of(tab, 2, 4) == "row 5, column 3: trough going down"
+  for key in ["down", "enter"] { tab.press(key) }
+  expect figures(tab) == "8 1 1 1"
   tab.press("r")
   expect figures(tab) == "4 0 1 0"
 }

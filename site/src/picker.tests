@@ -1,10 +1,7 @@
-import test_tabs { BrowserTab, css, role, wait }
+import test_tabs { css, role }
 import time
 import ./helpers { crest, trough }
-import ./tab {
-  advice, beat, figures, heading, middle, open_pond, perform, press_at, square, state,
-  still_first_pond, wait_beats,
-}
+import ./tab { advice, figures, heading, open_pond, perform, still_first_pond, wait_beats }
 import ./water { Move }
 
 with test_tabs
@@ -100,56 +97,6 @@ test "scores from two tabs are both kept" {
   perform(second, [:wait, :wait, :wait, :wait, crest(1, 1)])
   first.visit("/")
   expect first.address() == "/?pond=3"
-}
-
-test "a double click is one touch, and on a pond's tile it touches no water" {
-  tab = open_pond("/")
-  tab.click("Ponds")
-  tab.double_click("Heron’s Corner. Par 4")
-  expect figures(tab) == "14 0 4 0"
-  tab.double_click(square(3, 3))
-  expect tab.texts(css(".figures dd"))[1] == "1"
-}
-
-test "a double click on a pond's tile brings its game back as it was left" {
-  set_time_limit(120s)
-  (width, height) = each((1280, 800), (1366, 650))
-  tab = open_pond("/?pond=15")
-  tab.resize(width, height)
-  perform(tab, [:wait, trough(1, 0), :wait])
-  tab.visit("/?pond=3")
-  tab.click("Ponds")
-  tab.hover("Harvest Moon. Par 7")
-  for pause in [150ms, 0s] {
-    tab.pointer_down()
-    tab.pointer_up()
-    wait(pause)
-  }
-
-  expect state(tab) == "18 1 7 3, Beat 3 of 13"
-  tab.reload()
-  expect state(tab) == "18 1 7 3, Beat 3 of 13"
-  wait(1s)
-  tab.double_click("Wait a beat")
-  expect beat(tab) == 5
-}
-
-test "a double tap on a pond's tile opens it at beat 0, and a later tap on the timeline counts" {
-  set_time_limit(120s)
-  (tile, above_middle) =
-    each(("Nightly Pond. Par 4", 0.0), ("A new deep pond", 0.0), ("A new deep pond", 8.0))
-  tab = open_pond("/?pond=3", device: :phone)
-  tab.tap("Ponds")
-  wait(1s)
-  (x, y) = middle(tab.bounding_box(tile))
-  press_at(tab, :phone, x, y - above_middle)
-  wait(150ms)
-  press_at(tab, :phone, x, y - above_middle)
-  expect tab.address() != "/?pond=3" and state(tab).ends_with("Beat 0 of 12")
-  expect tab.stored_keys(:local).is_empty()
-  wait(1s)
-  tab.tap("Timeline")
-  expect beat(tab) == 6
 }
 
 test "the garden's last pond leads out to the wild" {

@@ -1,9 +1,8 @@
-// In play, a double click or a held key is one press, except that Wait, Undo and Redo count each.
 import test_tabs { BrowserTab, css, role, wait }
-import ./keys
-import ./helpers { crest }
+import ./helpers { crest, trough }
 import ./tab {
-  Device, beat, heading, hold, middle, open_pond, perform, press_at, square, visit_afresh,
+  Device, advice, beat, figures, heading, hold, label_of, middle, open_pond, perform, press_at,
+  square, state, visit_afresh,
 }
 
 with test_tabs
@@ -49,6 +48,21 @@ test "holding a key does what one press does" {
       for _ in 0..presses { tab.press(key) }
     })
   }
+}
+
+test "a double click on Hint, or holding H, asks once and takes nothing back" {
+  tab = open_pond("/?pond=3")
+  perform(tab, [:wait, :wait, trough(1, 3), trough(2, 2), :wait])
+  if each("mouse", "keyboard") == "mouse" { tab.double_click("Hint") } else { hold(tab, "h") }
+  expect figures(tab) == "8 2 2 5"
+  expect advice(tab) == "The firefly sees no way to par from here, but it does from 2 beats ago."
+}
+
+test "holding Enter makes one touch" {
+  tab = open_pond("/?pond=2")
+  tab.press("down")
+  hold(tab, "enter")
+  expect figures(tab) == "8 1 1 1" and label_of(tab, 2, 4) == "row 5, column 3: trough going down"
 }
 
 // All that a press could change.
@@ -142,4 +156,54 @@ test "just after a dialog closes, a tap 45 pixels away does nothing, and one 60 
   wait(150ms)
   press_at(tab, :phone, x + drift, y)  // The timeline is there.
   expect heading(tab)[1] == "Nightly Pond" and (beat(tab) > 0) == is_counted
+}
+
+test "a double click is one touch, and on a pond's tile it touches no water" {
+  tab = open_pond("/")
+  tab.click("Ponds")
+  tab.double_click("Heron’s Corner. Par 4")
+  expect figures(tab) == "14 0 4 0"
+  tab.double_click(square(3, 3))
+  expect tab.texts(css(".figures dd"))[1] == "1"
+}
+
+test "a double click on a pond's tile brings its game back as it was left" {
+  set_time_limit(120s)
+  (width, height) = each((1280, 800), (1366, 650))
+  tab = open_pond("/?pond=15")
+  tab.resize(width, height)
+  perform(tab, [:wait, trough(1, 0), :wait])
+  tab.visit("/?pond=3")
+  tab.click("Ponds")
+  tab.hover("Harvest Moon. Par 7")
+  for pause in [150ms, 0s] {
+    tab.pointer_down()
+    tab.pointer_up()
+    wait(pause)
+  }
+
+  expect state(tab) == "18 1 7 3, Beat 3 of 13"
+  tab.reload()
+  expect state(tab) == "18 1 7 3, Beat 3 of 13"
+  wait(1s)
+  tab.double_click("Wait a beat")
+  expect beat(tab) == 5
+}
+
+test "a double tap on a pond's tile opens it at beat 0, and a later tap on the timeline counts" {
+  set_time_limit(120s)
+  (tile, above_middle) =
+    each(("Nightly Pond. Par 4", 0.0), ("A new deep pond", 0.0), ("A new deep pond", 8.0))
+  tab = open_pond("/?pond=3", device: :phone)
+  tab.tap("Ponds")
+  wait(1s)
+  (x, y) = middle(tab.bounding_box(tile))
+  press_at(tab, :phone, x, y - above_middle)
+  wait(150ms)
+  press_at(tab, :phone, x, y - above_middle)
+  expect tab.address() != "/?pond=3" and state(tab).ends_with("Beat 0 of 12")
+  expect tab.stored_keys(:local).is_empty()
+  wait(1s)
+  tab.tap("Timeline")
+  expect beat(tab) == 6
 }
