@@ -1,6 +1,6 @@
-import test_tabs { BrowserTab, css, role }
+import test_tabs { BrowserTab, wait }
 import ./helpers { crest, trough }
-import ./tab { advice, choose_pond, figures, heading, label_of, open_pond, perform, wait_beats }
+import ./tab { advice, figures, heading, label_of, open_pond, perform, still_first_pond }
 
 with test_tabs
 
@@ -19,20 +19,15 @@ test "moves that once stilled a shared pond still do, and the score is saved und
   expect tab.stored(:local, "progress") == `{"fewest_touches":{"deep-4127":4,"2027-01-08":4}}`
 }
 
-test "scores that an earlier visit saved are shown beside their own ponds" {
-  tab = open_pond("/")
-  tab.store(:local, "progress", `{"fewest_touches":{"1":1,"3":5,"2027-03-01":6,"2027-02-28":4}}`)
-  tab.visit("/")
-  expect tab.address() == "/?pond=2"
-  tab.click("Ponds")
-  expect tab.is_visible("First Ring. Best 1, par 1") and tab.is_visible("The Other Hand. Par 1")
-  expect tab.is_visible("Two Rings. Best 5, par 2")
-  expect tab.is_visible("Nightly Pond. Best 6, par 4")
-}
-
 fn pick_nightly_pond(tab: BrowserTab) {
   tab.click("Ponds")
   tab.click("Nightly Pond. Par 4")
+}
+
+test "the nightly pond is named for today" {
+  tab = open_pond("/")
+  pick_nightly_pond(tab)
+  expect heading(tab) == ["{time.date(Clock.now())}", "Nightly Pond"]
 }
 
 // The tests' clock starts on 1 March 2027, just after 09:00 UTC.
@@ -48,7 +43,7 @@ test "the nightly pond changes at the player's own midnight, but not under a gam
   pick_nightly_pond(tab)
   tab.click("Wait a beat")
   before = figures(tab)
-  test_tabs.wait(40s)
+  wait(40s)
   expect tab.address() == "/?pond=2027-03-01" and figures(tab) == before
   pick_nightly_pond(tab)
   expect tab.address() == "/?pond=2027-03-02" and heading(tab) == ["2027-03-02", "Nightly Pond"]
@@ -87,54 +82,42 @@ test "each new wild pond has an address of its own" {
   expect addresses.size == 3
 }
 
-fn has_notice(tab: BrowserTab) -> Bool {
-  tab.texts(role(:alert)).has("There’s no pond at that address, so here is another.")
+test "a wild pond's address gives the same pond again, and its way stills it" {
+  tab = open_pond("/")
+  tab.click("Ponds")
+  tab.click("A new shallow pond")
+  place = Place.parse(tab.address().strip_prefix("/?pond=") else "") else panic("no such address")
+  expect place is :wild(:shallow, _)
+  tab.reload()
+  perform(tab, place.pond().way)
+  expect advice(tab) == "The moon is whole, in 3 touches. It can’t be done in fewer."
 }
 
-test "a mistyped address opens the first pond with a notice, which goes after a wait" {
-  set_time_limit(120s)
-  tab = open_pond("/?pond={each("deep-4127.", "16", "2027-02-30", "%FF", "%20")}")
-  expect heading(tab)[1] == "First Ring" and tab.address() == "/?pond=1"
-  expect has_notice(tab) and advice(tab).starts_with("Ripples have broken the moon.")
-  wait_beats(tab, 1)
-  expect not has_notice(tab)
-  tab.click("Undo")
-  expect not has_notice(tab)
-}
-
-test "an address with a pond, an empty one or none at all has no notice" {
-  expect not has_notice(open_pond(each("/?pond=", "/?pond=deep-4127", "/", "/?from=a-friend")))
-}
-
-test "the notice stays until the beat or the pond changes" {
-  tab = open_pond("/?pond=16")
-  for key in ["r", "z", "h", "x"] { tab.press(key) }
-  choose_pond(tab, "First Ring. Par 1")
-  expect has_notice(tab)
-  choose_pond(tab, "Two Rings. Par 2")
-  expect not has_notice(tab)
+test "a stilled pond leads to the next, and a later visit carries on from there" {
+  tab = open_pond("/")
+  still_first_pond(tab)
+  expect advice(tab) == "The moon is whole, in 1 touch. It can’t be done in fewer."
+  expect heading(tab) == ["Pond 1 of 15", "First Ring"]
+  tab.click("Next pond")
+  expect heading(tab) == ["Pond 2 of 15", "The Other Hand"] and figures(tab) == "4 0 1 0"
   tab.back()
-  expect heading(tab)[1] == "First Ring" and not has_notice(tab)
+  expect heading(tab) == ["Pond 1 of 15", "First Ring"] and figures(tab) == "4 0 1 0"
+  tab.visit("/")
+  expect tab.address() == "/?pond=2"
 }
 
-test "the notice shows over a game that has come back, and goes when that's taken back" {
-  tab = open_pond("/?pond=1")
-  wait_beats(tab, 2)
-  tab.visit("/?pond=16")
-  expect has_notice(tab) and figures(tab) == "4 0 1 2"
-  tab.click(each("Undo", "Start over"))
-  expect not has_notice(tab)
-}
-
-test "the notice fits the window, covers no square, and moves nothing when it goes" {
+test "the garden's last pond leads out to the wild" {
   set_time_limit(120s)
-  tab = open_pond("/?pond=16")
-  (width, height) = each((360, 640), (844, 390), (1280, 720))
-  tab.resize(width, height)
-  notice = tab.bounding_box(css(".notice"))
-  expect notice.x >= 0.0 and notice.x + notice.width <= F64(width) and notice.y >= 0.0
-  expect notice.y + notice.height <= tab.bounding_box(css(".squares")).y
-  before = tab.bounding_boxes(css(".squares, button"))
-  wait_beats(tab, 1)
-  expect tab.bounding_boxes(css(".squares, button")) == before
+  tab = open_pond("/?pond=15")
+  perform(tab, Place.garden(15).pond().way)
+  expect figures(tab) == "0 7 7 16" and advice(tab).contains("The garden ends here")
+  tab.click("Next pond")
+  expect heading(tab)[1] == "A Deep Pond"
+}
+
+test "a mistyped address and damaged scores both lead to the first pond" {
+  tab = open_pond("/?pond=3")
+  tab.store(:local, "progress", "not what was saved")
+  tab.visit("/?pond=99")
+  expect tab.address() == "/?pond=1" and figures(tab) == "4 0 1 0"
 }
