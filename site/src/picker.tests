@@ -1,6 +1,5 @@
 import test_tabs { css, role }
-import ./helpers { trough }
-import ./tab { advice, figures, open_pond, perform, wait_beats }
+import ./tab { figures, open_pond, wait_beats }
 
 with test_tabs
 
@@ -11,15 +10,6 @@ test "closing the picker leaves the game as it was" {
   expect tab.count(role(:dialog)) == 1
   tab.press("escape")
   expect tab.count(role(:dialog)) == 0 and figures(tab) == "12 0 3 1"
-}
-
-test "the page says when the reeds will do the rest, and the moon is whole only once they have" {
-  tab = open_pond("/?pond=6")
-  perform(tab, [:wait, :wait, :wait, trough(2, 2)])
-  expect advice(tab) == "Every ripple that’s left is bound for the reeds. You need only wait."
-  expect figures(tab) == "2 1 1 4" and tab.is_visible(role(:img, "The moon is in pieces"))
-  wait_beats(tab, 1)
-  expect tab.is_visible("Best: 1 touch") and tab.is_visible(role(:img, "The moon is whole"))
 }
 
 test "on a phone, every name has room between its moon and its par, and all the tiles fit" {

@@ -1,8 +1,8 @@
 import test_tabs { BrowserTab, css, role, wait }
 import ./helpers { crest, trough }
 import ./tab {
-  Device, advice, beat, figures, heading, hold, label_of, middle, open_pond, perform, press_at,
-  square, state, visit_afresh,
+  Device, advice, beat, chosen_wave, figures, heading, hold, label_of, middle, open_pond, perform,
+  press_at, square, state, visit_afresh,
 }
 
 with test_tabs
@@ -68,7 +68,7 @@ test "holding Enter makes one touch" {
 // All that a press could change.
 fn everything(tab: BrowserTab) -> List<Text?> {
   tab.stored_keys(:local).map(name => tab.stored(:local, name))
-    + [tab.address(), tab.screen(), tab.texts(css("[aria-pressed=true]")).join("")]
+    + [tab.address(), tab.screen(), chosen_wave(tab)]
 }
 
 // This finds the controls on the page, so one that's added later is tried too.

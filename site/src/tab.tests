@@ -92,6 +92,8 @@ pub fn heading(tab: BrowserTab) -> List<Text> { tab.texts(css(".heading > *")) }
 
 pub fn advice(tab: BrowserTab) -> Text { tab.texts(css(".advice")).join("") }
 
+pub fn chosen_wave(tab: BrowserTab) -> Text { tab.texts(css("[aria-pressed=true]")).join("") }
+
 pub fn perform(tab: BrowserTab, moves: [Move]) {
   for move in moves {
     match move {
