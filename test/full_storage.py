@@ -18,7 +18,7 @@ def fill_storage(tab):
     )
 
 
-with open_pond("1") as tab:
+def only_the_oldest_game_is_given_up_for_a_score(tab):
     tab.evaluate("""localStorage.progress = '{"fewest_touches":{"5":9}}'""")
     for key in ["4", "3", "2"]:
         tab.visit_pond(key)
@@ -36,7 +36,8 @@ with open_pond("1") as tab:
         tab.visit_pond(key)
         assert tab.beat() == expected, f"pond {key} opened at beat {tab.beat()}"
 
-with open_pond("4") as tab:
+
+def no_save_of_another_page_is_given_up_for_a_score(tab):
     others = [f"game/chess-{number}" for number in [1, 2, 3]]
     for name in others:
         tab.evaluate(f"localStorage[{name!r}] = 'e4 e5'")
@@ -49,4 +50,14 @@ with open_pond("4") as tab:
 
     tab.visit_pond("4")
     assert tab.beat() == 0, f"pond 4 opened at beat {tab.beat()}"
-    tab.click(".menu button", "[aria-label='First Ring. Best 1, par 1']")
+    tab.click(".menu button", "dialog h2")
+    first_tile = tab.evaluate("document.querySelector('.tile').ariaLabel")
+    assert first_tile == "First Ring. Best 1, par 1", f"the score was lost: {first_tile}"
+
+
+for pond, check in [
+    ("1", only_the_oldest_game_is_given_up_for_a_score),
+    ("4", no_save_of_another_page_is_given_up_for_a_score),
+]:
+    with open_pond(pond) as tab:
+        check(tab)

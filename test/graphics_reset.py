@@ -93,11 +93,15 @@ def expect_whole_picture(is_moving, is_hidden):
         assert error <= ROUNDING, f"a color is out by {error}, with {is_moving=} {is_hidden=}"
 
 
+def expect_stone_to_come_back():
+    with open_pond("4", WITH_GPU) as tab:
+        stone = color_of_stone(tab)
+        reset_graphics(tab)
+        assert becomes_true(lambda: difference(color_of_stone(tab), stone) <= ROUNDING), "no stone"
+
+
 for is_moving in [False, True]:
     for is_hidden in [False, True]:
         expect_whole_picture(is_moving, is_hidden)
 
-with open_pond("4", WITH_GPU) as tab:
-    stone = color_of_stone(tab)
-    reset_graphics(tab)
-    assert becomes_true(lambda: difference(color_of_stone(tab), stone) <= ROUNDING), "no stone"
+expect_stone_to_come_back()

@@ -78,22 +78,33 @@ def try_letter(tab, letter):
         assert effect(tab, is_won, letter, key, modifier) is None, f"{modifier=} with {key} is taken"
 
 
-with open_pond("2") as tab:
+def every_letter_works_on_every_layout(tab):
     letters = listed_letters(tab)
     assert set(letters) >= set("xzyrhn"), f"the help lists {letters}"
     for letter in letters:
         try_letter(tab, letter)
 
-with open_pond("3") as tab:
+
+def the_layout_may_change_between_keys(tab):
     tab.click(".wait", ".wait", ".wait")
     presses = [("KeyZ", "я", 2), ("KeyZ", "y", 3), ("KeyY", "z", 2), ("KeyR", "к", 0), ("KeyY", "н", 1)]
     for code, key, expected in presses:
         tab.press(code, key)
         assert tab.beat() == expected, f"{code} typing {key} left beat {tab.beat()}, not {expected}"
 
-with open_pond("4") as tab:
+
+def the_letters_work_on_the_timeline(tab):
     tab.click(".wait", "#square-1-1")
     tab.evaluate("document.querySelector('[role=slider]').focus()")
     for code, key, expected in [("Home", "Home", 0), ("KeyY", "н", 1), ("KeyZ", "y", 2)]:
         tab.press(code, key)
         assert tab.beat() == expected, f"on the timeline, {code} typing {key} left beat {tab.beat()}"
+
+
+for pond, check in [
+    ("2", every_letter_works_on_every_layout),
+    ("3", the_layout_may_change_between_keys),
+    ("4", the_letters_work_on_the_timeline),
+]:
+    with open_pond(pond) as tab:
+        check(tab)
