@@ -1,8 +1,8 @@
-// A double click or a held key is one press. Wait, Undo, Redo and the timeline's keys are the
-// exceptions, and count each.
+// In play, a double click or a held key is one press, except that Wait, Undo, Redo and the
+// timeline's keys count each.
 //
-// Most buttons need nothing from here, since a second press does no more than the first. This has
-// the rule for the shortcuts, for Hint, for the pond's squares, and for closing a dialog.
+// This keeps the rule for the shortcuts, for Hint, for the pond's squares, and for closing a
+// dialog. On the other buttons of play, a second press does no more than the first.
 import browser
 import ./keys { Action }
 
